@@ -1,0 +1,62 @@
+// Where the buckets are.
+//
+// This module works on the bit patterns of floats that aren't negative. Those are in the same order
+// as the floats, and are evenly spaced between one power of two and the next, so a bucket is just
+// an aligned run of patterns, and no float is ever rounded.
+//
+// A bucket includes its upper edge and not its lower one. Zero has a bucket to itself.
+
+const fraction_bits = 52
+pub const infinity = 0x7ff0_0000_0000_0000
+
+// A float from zero to infinity. Infinity is never a sample, but is the last bucket's upper edge.
+pub type Bits = Int where 0 <= it <= infinity
+
+// Each power of two is split into 2^precision buckets. At the finest, each holds a single float.
+pub type Precision = Int where 0 <= it <= fraction_bits
+
+// Returns none for a negative number or NaN.
+pub fn bits_of(value: F64) -> Bits? {
+  if value >= 0.0 { Bits(Int(value.abs().bits())) } else { none }
+}
+
+pub fn value_of(bits: Bits) -> F64 { F64.from_bits(u64(bits)) }
+
+// The most by which a bucket's midpoint can differ from a sample in it, relative to that sample.
+pub fn relative_error(precision: Precision) -> F64 {
+  if precision == fraction_bits { 0.0 } else { 1.0 / F64(2 << precision) }
+}
+
+// Returns the lowest precision that's within this error. It's none unless the error is in [0, 1).
+pub fn precision_for(error: F64) -> Precision? {
+  if not (0.0 <= error < 1.0) { return none }
+  for precision in 0..fraction_bits {
+    if relative_error(precision) <= error { return precision }
+  }
+
+  fraction_bits
+}
+
+// Returns the least edge that's at least `bits`, which is the upper edge of its bucket.
+pub fn upper_edge(bits: Bits, precision: Precision) -> Bits {
+  if bits == 0 { 0 } else { ((bits - 1) | (width_above(bits - 1, precision) - 1)) + 1 }
+}
+
+// Returns the lower edge of the bucket that `bits` is in.
+pub fn lower_edge(bits: Bits, precision: Precision) -> Bits {
+  if bits == 0 { 0 } else { (bits - 1) & ~(width_above(bits - 1, precision) - 1) }
+}
+
+// Returns the float that stands for all of the bucket that `bits` is in. This rounds up, so that a
+// bucket of one float gives that float.
+pub fn midpoint(bits: Bits, precision: Precision) -> Bits {
+  low = lower_edge(bits, precision)
+  low + (upper_edge(bits, precision) - low + 1) / 2
+}
+
+// Returns the number of floats in the bucket that has the next float after `bits`.
+fn width_above(bits: Bits, precision: Precision) -> Int {
+  // A subnormal float has fewer significant bits than the rest, so its bucket has to be narrower.
+  significant_bits = min(bits.bit_width() - 1, fraction_bits)
+  1 << max(significant_bits - precision, 0)
+}
