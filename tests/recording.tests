@@ -1,0 +1,72 @@
+import histogram { Bucket, Histogram }
+import ./samples { Accuracy, Sample, histogram_of, values_of }
+
+test "the error is the one asked for, rounded down to a power of two" {
+  expect Histogram.new(0.01).relative_error() == 1.0 / 128.0
+  expect Histogram.new(0.25).relative_error() == 0.25
+  expect Histogram.new(0.0).relative_error() == 0.0
+}
+
+test "an error outside [0, 1) is refused" {
+  expect Histogram.new(
+    each(-0.1, 1.0, 5.0, F64.infinity(), F64.nan())
+  ) fails :invalid_relative_error(_)
+}
+
+test "buckets are listed in order, with the zeros apart from the tiniest sample" {
+  recorded = histogram_of([6.0, 0.0, 5e-324, 4.5, -0.0, 4.0], 0.25)
+  expect recorded.total == 6 and recorded.zero_count() == 2
+  expect recorded.buckets() == [
+    Bucket { low: 0.0, high: 0.0, midpoint: 0.0, count: 2 },
+    Bucket { low: 0.0, high: 5e-324, midpoint: 5e-324, count: 1 },
+    Bucket { low: 3.0, high: 4.0, midpoint: 3.5, count: 1 },
+    Bucket { low: 4.0, high: 6.0, midpoint: 5.0, count: 2 },
+  ]
+}
+
+test "each bucket counts the samples between its edges" (
+  samples: List<Sample>,
+  accuracy: Accuracy,
+) {
+  values = values_of(samples)
+  recorded = histogram_of(values, accuracy.error())
+  buckets = recorded.buckets()
+  expect recorded.total == values.size and buckets.sum(bucket => bucket.count) == values.size
+  expect recorded.zero_count() == values.count(value => value == 0.0)
+  for at, bucket in buckets {
+    expect bucket.count > 0
+    expect at == 0 or buckets[at - 1].high <= bucket.low
+    expect bucket.count
+      == values.count(value => bucket.low < value < bucket.high or value == bucket.high)
+  }
+}
+
+test "a sample that's negative or not finite is refused, and changes nothing" {
+  var recorded = histogram_of([1.0], 0.01)
+  value = each(-1.0, -5e-324, F64.infinity(), -F64.infinity(), F64.nan())
+  expect recorded.record(value, times: each(0, 1)) fails :invalid_sample(_)
+  expect recorded == histogram_of([1.0], 0.01)
+}
+
+test "recording several at once is the same as one by one" (sample: Sample, times: u8) {
+  var recorded = Histogram.new(0.01)
+  recorded.record(sample.value(), times: times)
+  expect recorded == histogram_of(List.filled(times, sample.value()), 0.01)
+}
+
+test "a sample that would overflow the total is refused, and changes nothing" {
+  var full = Histogram.new(0.01)
+  full.record(1.0, times: Int.max_value())
+  before = full
+  expect full.record(each(1.0, 2.0)) fails :too_many_samples
+  expect full == before
+}
+
+test "the range and the precision limit the buckets, however many samples there are" {
+  var recorded = Histogram.new(0.01)
+  for n in 1025..=131_072 { recorded.record(F64(n)) }
+  expect recorded.buckets().size == 7 * 64
+
+  recorded.record(1e300)
+  expect recorded.buckets().size == 7 * 64 + 1
+}
