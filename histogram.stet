@@ -4,6 +4,7 @@
 pub module
 
 import ./grid { Bits, Precision }
+import ./ranks
 
 // A number of samples.
 pub type Count = Int where it >= 0
@@ -21,7 +22,11 @@ pub Histogram is Equal
 pub data Bucket { low: F64, high: F64, midpoint: F64, count: Count }
 
 // Why a call was refused. A call that's refused changes nothing.
-pub type Refusal = invalid_relative_error(F64) | invalid_sample(F64) | too_many_samples
+pub type Refusal =
+  | invalid_relative_error(F64)
+  | invalid_sample(F64)
+  | invalid_percent(F64)
+  | too_many_samples
 
 pub Refusal is Shown {
   fn text(self) -> Text {
@@ -29,6 +34,7 @@ pub Refusal is Shown {
       :invalid_relative_error(error) =>
         "a relative error has to be at least 0 and less than 1, but got {error}"
       :invalid_sample(value) => "a sample has to be finite and not negative, but got {value}"
+      :invalid_percent(percent) => "a percent has to be from 0 to 100, but got {percent}"
       :too_many_samples => "a histogram can't count more than {Int.max_value()} samples"
     }
   }
@@ -59,6 +65,27 @@ pub fn Histogram.record(edit self, value: F64, times: Count = 1) fails Refusal {
 
 // The number of samples that are exactly zero.
 pub fn Histogram.zero_count(self) -> Count { @counts.get(0) else 0 }
+
+// Returns the sample at a percentile from 0 to 100, to within the relative error, or none if there
+// are no samples. That's the first sample in sorted order that covers this percent of them.
+pub fn Histogram.percentile(self, percent: F64) -> F64? fails Refusal {
+  rank = ranks.of_percent(percent, @total) else fail :invalid_percent(percent)
+  @value_at_rank(rank)
+}
+
+// Returns the sample at a rank, to within the relative error. The smallest sample has rank 1, and
+// the largest has rank `total`. Any other rank gives none.
+pub fn Histogram.value_at_rank(self, rank: Int) -> F64? {
+  if rank < 1 { return none }
+
+  var seen = 0
+  for entry in @sorted_counts() {
+    seen += entry.value
+    if seen >= rank { return grid.value_of(grid.midpoint(entry.key, @precision)) }
+  }
+
+  none
+}
 
 // Returns the buckets that have samples, lowest first.
 pub fn Histogram.buckets(self) -> List<Bucket> {

@@ -45,3 +45,9 @@ pub fn histogram_of(values: [F64], relative_error: F64) -> Histogram {
   for value in values { recorded.record(value) }
   recorded
 }
+
+// Dividing keeps this honest for subnormal floats, where `truth * error` would round up a lot.
+pub fn is_within(estimate: F64?, truth: F64, error: F64) -> Bool {
+  value = estimate else return false
+  value == truth or (value - truth).abs() / truth <= error
+}
