@@ -21,11 +21,15 @@ pub Histogram is Equal
 // The samples that are above `low` and at most `high`. For the zeros, all three floats are 0.
 pub data Bucket { low: F64, high: F64, midpoint: F64, count: Count }
 
+// A count that's known to be from `low` to `high`, inclusive. It's exact if they're equal.
+pub data Bracket { low: Count, high: Count }
+
 // Why a call was refused. A call that's refused changes nothing.
 pub type Refusal =
   | invalid_relative_error(F64)
   | invalid_sample(F64)
   | invalid_percent(F64)
+  | invalid_limit
   | too_many_samples
 
 pub Refusal is Shown {
@@ -35,6 +39,7 @@ pub Refusal is Shown {
         "a relative error has to be at least 0 and less than 1, but got {error}"
       :invalid_sample(value) => "a sample has to be finite and not negative, but got {value}"
       :invalid_percent(percent) => "a percent has to be from 0 to 100, but got {percent}"
+      :invalid_limit => "the limit of a cumulative count can't be NaN"
       :too_many_samples => "a histogram can't count more than {Int.max_value()} samples"
     }
   }
@@ -85,6 +90,25 @@ pub fn Histogram.value_at_rank(self, rank: Int) -> F64? {
   }
 
   none
+}
+
+// Counts the samples that are at most `limit`. The count is exact if the limit is a bucket's edge.
+// Otherwise `low` leaves out the bucket that the limit is in, and `high` includes it.
+pub fn Histogram.count_at_most(self, limit: F64) -> Bracket fails Refusal {
+  if limit.is_nan() { fail :invalid_limit }
+  bits = grid.bits_of(limit) else return Bracket { low: 0, high: 0 }
+
+  Bracket { low: @count_through(bits), high: @count_through(grid.upper_edge(bits, @precision)) }
+}
+
+// Adds up the buckets that end at or below `limit`.
+fn Histogram.count_through(self, limit: Bits) -> Count {
+  var sum = 0
+  for edge, count in @counts {
+    if edge <= limit { sum += count }
+  }
+
+  sum
 }
 
 // Returns the buckets that have samples, lowest first.
