@@ -31,6 +31,8 @@ pub type Refusal =
   | invalid_percent(F64)
   | invalid_limit
   | too_many_samples
+  | different_precisions
+  | negative_count
 
 pub Refusal is Shown {
   fn text(self) -> Text {
@@ -41,6 +43,9 @@ pub Refusal is Shown {
       :invalid_percent(percent) => "a percent has to be from 0 to 100, but got {percent}"
       :invalid_limit => "the limit of a cumulative count can't be NaN"
       :too_many_samples => "a histogram can't count more than {Int.max_value()} samples"
+      :different_precisions =>
+        "the histograms have different precisions, so coarsen the finer one first"
+      :negative_count => "the subtraction would take more samples from a bucket than it has"
     }
   }
 }
@@ -68,8 +73,31 @@ pub fn Histogram.record(edit self, value: F64, times: Count = 1) fails Refusal {
   @counts.get_or_insert(grid.upper_edge(bits, @precision), 0) += times
 }
 
+// Adds all of the samples of `other`, which has to have the same precision.
+pub fn Histogram.merge(edit self, other: Histogram) fails Refusal {
+  if other.precision != @precision { fail :different_precisions }
+
+  @total = @total.checked_add(other.total) else fail :too_many_samples
+  for edge, count in other.counts { @counts.get_or_insert(edge, 0) += count }
+}
+
+// Takes away all of the samples of `other`, which has to have the same precision. It's refused if
+// any bucket has fewer samples here than it has there.
+pub fn Histogram.subtract(edit self, other: Histogram) fails Refusal {
+  if other.precision != @precision { fail :different_precisions }
+  if other.counts.any((edge, count) => count > @count_in(edge)) { fail :negative_count }
+
+  @total -= other.total
+  for edge, count in other.counts {
+    left = @counts[edge] - count
+    if left == 0 { @counts.swap_remove(edge) } else { @counts[edge] = left }
+  }
+}
+
 // The number of samples that are exactly zero.
-pub fn Histogram.zero_count(self) -> Count { @counts.get(0) else 0 }
+pub fn Histogram.zero_count(self) -> Count { @count_in(0) }
+
+fn Histogram.count_in(self, edge: Bits) -> Count { @counts.get(edge) else 0 }
 
 // Returns the sample at a percentile from 0 to 100, to within the relative error, or none if there
 // are no samples. That's the first sample in sorted order that covers this percent of them.
