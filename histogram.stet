@@ -33,6 +33,7 @@ pub type Refusal =
   | too_many_samples
   | different_precisions
   | negative_count
+  | finer_precision
 
 pub Refusal is Shown {
   fn text(self) -> Text {
@@ -46,6 +47,7 @@ pub Refusal is Shown {
       :different_precisions =>
         "the histograms have different precisions, so coarsen the finer one first"
       :negative_count => "the subtraction would take more samples from a bucket than it has"
+      :finer_precision => "a histogram can't be coarsened to a smaller error than it has"
     }
   }
 }
@@ -92,6 +94,20 @@ pub fn Histogram.subtract(edit self, other: Histogram) fails Refusal {
     left = @counts[edge] - count
     if left == 0 { @counts.swap_remove(edge) } else { @counts[edge] = left }
   }
+}
+
+// Returns the histogram that recording the same samples with this error would have given. It's
+// refused if that takes a finer precision than this one has.
+pub fn Histogram.coarsened(self, relative_error: F64) -> Histogram fails Refusal {
+  precision = precision_for(relative_error)
+  if precision > @precision { fail :finer_precision }
+
+  var counts = Map<Bits, Count>()
+  for edge, count in @counts {
+    counts.get_or_insert(grid.upper_edge(edge, precision), 0) += count
+  }
+
+  Histogram { precision, counts, total: @total }
 }
 
 // The number of samples that are exactly zero.
