@@ -6,6 +6,8 @@
 //
 // A bucket includes its upper edge and not its lower one. Zero has a bucket to itself.
 
+part proofs/grid
+
 const fraction_bits = 52
 pub const infinity = 0x7ff0_0000_0000_0000
 
@@ -24,11 +26,16 @@ pub fn value_of(bits: Bits) -> F64 { F64.from_bits(u64(bits)) }
 
 // The most by which a bucket's midpoint can differ from a sample in it, relative to that sample.
 pub fn relative_error(precision: Precision) -> F64 {
+  claim if precision < 52 { result * F64(2 << precision) == 1.0 } else { result == 0.0 }
+
   if precision == fraction_bits { 0.0 } else { 1.0 / F64(2 << precision) }
 }
 
 // Returns the lowest precision that's within this error. It's none unless the error is in [0, 1).
 pub fn precision_for(error: F64) -> Precision? {
+  claim (result is not none) == (0.0 <= error < 1.0)
+  claim if result is some(precision) { relative_error(precision) <= error }
+
   if not (0.0 <= error < 1.0) { return none }
   for precision in 0..fraction_bits {
     if relative_error(precision) <= error { return precision }
@@ -55,8 +62,23 @@ pub fn midpoint(bits: Bits, precision: Precision) -> Bits {
 }
 
 // Returns the number of floats in the bucket that has the next float after `bits`.
-fn width_above(bits: Bits, precision: Precision) -> Int {
+fn width_above(bits: Bits, precision: Precision) -> Int { 1 << shift_above(bits, precision) }
+
+fn shift_above(bits: Bits, precision: Precision) -> Int {
   // A subnormal float has fewer significant bits than the rest, so its bucket has to be narrower.
   significant_bits = min(bits.bit_width() - 1, fraction_bits)
-  1 << max(significant_bits - precision, 0)
+  max(significant_bits - precision, 0)
+}
+
+// The number that a bit pattern stands for in IEEE 754, as a multiple of the smallest float.
+pub spec fn exact(bits: Bits) -> Int {
+  exponent = bits / (1 << 52)
+  fraction = bits % (1 << 52)
+  if exponent == 0 { fraction } else { ((1 << 52) + fraction) * (1 << (exponent - 1)) }
+}
+
+// Whether an estimate is within a precision's relative error of the truth, in exact arithmetic.
+pub spec fn is_within_error(estimate: Bits, truth: Bits, precision: Precision) -> Bool {
+  (exact(estimate) - exact(truth)).abs() * (2 << precision) <= exact(truth)
+    and (precision < 52 or estimate == truth)
 }

@@ -1,0 +1,120 @@
+// Facts about where the buckets are.
+
+part of grid
+
+// A float is between its bucket's edges, and only zero is in the bucket for zeros.
+pub proof fn edges_surround(bits: Bits, precision: Precision) {
+  claim bits <= upper_edge(bits, precision)
+  claim (upper_edge(bits, precision) == 0) == (bits == 0)
+  claim bits == 0 or lower_edge(bits, precision) < bits
+}
+
+proof fn run_shares_high_bits(a: Bits, b: Bits, shift: Precision) {
+  spec mask = (1 << shift) - 1
+
+  require (a & ~mask) <= b <= (a | mask)
+
+  claim (a & ~mask) == (b & ~mask) and (a | mask) == (b | mask)
+  claim shift > 0 and a.bit_width() <= shift or a.bit_width() == b.bit_width()
+
+  prove a >> shift == b >> shift
+  width_after_shift(a, shift)
+  width_after_shift(b, shift)
+}
+
+proof fn width_after_shift(bits: Bits, shift: Precision) {
+  claim (bits >> shift).bit_width() == max(bits.bit_width() - shift, 0)
+}
+
+// Every float between a bucket's edges is in that bucket.
+pub proof fn same_bucket(a: Bits, b: Bits, precision: Precision) {
+  require lower_edge(a, precision) < b <= upper_edge(a, precision)
+  claim lower_edge(b, precision) == lower_edge(a, precision)
+  claim upper_edge(b, precision) == upper_edge(a, precision)
+
+  run_shares_high_bits(a - 1, b - 1, shift_above(a - 1, precision))
+  prove shift_above(a - 1, precision) == shift_above(b - 1, precision)
+}
+
+// A larger float is never in a lower bucket.
+pub proof fn buckets_are_in_order(a: Bits, b: Bits, precision: Precision) {
+  require a <= b
+  claim upper_edge(a, precision) <= upper_edge(b, precision)
+
+  edges_surround(a, precision)
+  edges_surround(b, precision)
+  if 0 < a and b <= upper_edge(a, precision) { same_bucket(a, b, precision) }
+}
+
+// A fine bucket lies wholly inside one coarse bucket.
+pub proof fn buckets_nest(bits: Bits, fine: Precision, coarse: Precision) {
+  require coarse <= fine
+  claim upper_edge(upper_edge(bits, fine), coarse) == upper_edge(bits, coarse)
+
+  edges_surround(bits, fine)
+  edges_surround(bits, coarse)
+  prove upper_edge(bits, fine) <= upper_edge(bits, coarse)
+  if bits > 0 { same_bucket(bits, upper_edge(bits, fine), coarse) }
+}
+
+// A bucket starts where another ends.
+pub proof fn lower_edge_is_edge(bits: Bits, precision: Precision) {
+  spec low = lower_edge(bits, precision)
+  claim upper_edge(low, precision) == low
+  edges_surround(bits, precision)
+  edges_surround(low, precision)
+  if upper_edge(low, precision) > low {
+    same_bucket(bits, low + 1, precision)
+    same_bucket(low, low + 1, precision)
+  }
+}
+
+proof fn bucket_is_narrow(bits: Bits, precision: Precision) {
+  require bits > 0
+
+  spec width = upper_edge(bits, precision) - lower_edge(bits, precision)
+  spec shift = shift_above(bits - 1, precision)
+  claim width == 1 << shift
+  claim shift == 0 or 1 << (shift + precision) <= min(bits, 1 << 52)
+}
+
+proof fn midpoint_is_near_in_bits(bits: Bits, precision: Precision) {
+  require bits > 0
+
+  spec middle = midpoint(bits, precision)
+  claim middle > 0 and (middle - 1) / (1 << 52) == (bits - 1) / (1 << 52)
+  claim (middle - bits).abs() * (2 << precision) <= min(bits, 1 << 52)
+  claim precision < 52 or middle == bits
+
+  spec shift = shift_above(bits - 1, precision)
+  edges_surround(bits, precision)
+  bucket_is_narrow(bits, precision)
+  prove (middle - bits).abs() * 2 <= 1 << shift
+  prove shift > 0 or middle == bits
+  shift_of_sum(shift, precision)
+  prove (middle - bits).abs() * 2 * (1 << precision) <= (1 << shift) * (1 << precision)
+}
+
+// Floats are evenly spaced from one power of two up to the next.
+proof fn exact_is_linear(bits: Bits, exponent: Int) {
+  require bits > 0, exponent == (bits - 1) / (1 << 52)
+  claim exact(bits)
+    == if exponent == 0 {
+      bits
+    } else {
+      (bits - (exponent - 1) * (1 << 52)) * (1 << (exponent - 1))
+    }
+
+  if exponent > 0 { shift_of_sum(exponent - 1, 1) }
+}
+
+// This holds for every float, including the subnormal ones.
+pub proof fn midpoint_is_within_error(bits: Bits, precision: Precision) {
+  claim is_within_error(midpoint(bits, precision), bits, precision)
+
+  if bits > 0 {
+    midpoint_is_near_in_bits(bits, precision)
+    exact_is_linear(bits, (bits - 1) / (1 << 52))
+    exact_is_linear(midpoint(bits, precision), (bits - 1) / (1 << 52))
+  }
+}
