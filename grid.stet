@@ -82,3 +82,7 @@ pub spec fn is_within_error(estimate: Bits, truth: Bits, precision: Precision) -
   (exact(estimate) - exact(truth)).abs() * (2 << precision) <= exact(truth)
     and (precision < 52 or estimate == truth)
 }
+
+pub spec fn is_edge(bits: Bits, precision: Precision) -> Bool {
+  upper_edge(bits, precision) == bits
+}

@@ -3,6 +3,8 @@
 
 pub module
 
+part proofs/histogram
+
 import ./grid { Bits, Precision }
 import ./ranks
 
@@ -15,6 +17,8 @@ pub type Histogram {
   counts: Map<Bits, Count>,  // The key is a bucket's upper edge. An empty bucket has no entry.
   pub readonly total: Count,
 }
+  claim every edge, count in @counts { count > 0 and grid.is_edge(edge, @precision) }
+  claim @total == @counts.entry_list().sum(entry => entry.value)
 
 pub Histogram is Equal
 
@@ -54,6 +58,13 @@ pub Refusal is Shown {
 
 // Makes an empty histogram. For percentiles that are within 1%, pass 0.01.
 pub fn Histogram.new(relative_error: F64) -> Histogram fails Refusal {
+  claim succeeds == (0.0 <= relative_error < 1.0)
+  claim if succeeds {
+    result.total == 0 and result.counts.is_empty() and result.relative_error() <= relative_error
+  }
+
+  claim if succeeds { grid.precision_for(relative_error) == result.precision }
+
   Histogram { precision: precision_for(relative_error), counts: Map(), total: 0 }
 }
 
@@ -67,43 +78,123 @@ pub fn Histogram.relative_error(self) -> F64 { grid.relative_error(@precision) }
 
 // Records a sample, which has to be finite and not negative.
 pub fn Histogram.record(edit self, value: F64, times: Count = 1) fails Refusal {
+  claim succeeds == (0.0 <= value <= F64.max_value() and old @total + times <= Int.max_value())
+  claim if fails { identical(self, old self) }
+  claim @precision == old @precision
+  claim if succeeds {
+    every edge: Bits {
+      if grid.is_edge(edge, @precision) {
+        @through(edge)
+          == (old self).through(edge) + if value <= grid.value_of(edge) { times } else { 0 }
+      }
+    }
+  }
+
   bits = grid.bits_of(value) else fail :invalid_sample(value)
   if bits == grid.infinity { fail :invalid_sample(value) }
   if times == 0 { return }
 
   @total = @total.checked_add(times) else fail :too_many_samples
+  proof grid.edges_compare_alike(bits, @precision)
+  proof grid.buckets_nest(bits, @precision, @precision)
   @counts.get_or_insert(grid.upper_edge(bits, @precision), 0) += times
 }
 
 // Adds all of the samples of `other`, which has to have the same precision.
 pub fn Histogram.merge(edit self, other: Histogram) fails Refusal {
+  claim succeeds == (other.precision == @precision and old @total + other.total <= Int.max_value())
+  claim if fails { identical(self, old self) }
+  claim @precision == old @precision
+  claim if succeeds { @total == old @total + other.total }
+  claim if succeeds {
+    every edge: Bits {
+      @count_in(edge) == (old self).count_in(edge) + other.count_in(edge)
+    }
+  }
+
   if other.precision != @precision { fail :different_precisions }
 
   @total = @total.checked_add(other.total) else fail :too_many_samples
-  for edge, count in other.counts { @counts.get_or_insert(edge, 0) += count }
+  for edge, count in other.counts {
+    invariant @counts.entry_list().sum(entry => entry.value)
+        + _rest.entry_list().sum(entry => entry.value)
+      == @total
+    invariant every key: Bits {
+      (@counts.get(key) else 0)
+        == (old self).count_in(key) + if _rest.has(key) { 0 } else { other.count_in(key) }
+    }
+
+    invariant every key, held in @counts { held > 0 and grid.is_edge(key, @precision) }
+
+    @counts.get_or_insert(edge, 0) += count
+  }
 }
 
 // Takes away all of the samples of `other`, which has to have the same precision. It's refused if
 // any bucket has fewer samples here than it has there.
 pub fn Histogram.subtract(edit self, other: Histogram) fails Refusal {
+  claim succeeds
+    == (other.precision == @precision
+      and every edge, count in other.counts { count <= (old self).count_in(edge) })
+  claim if fails { identical(self, old self) }
+  claim @precision == old @precision
+  claim if succeeds { @total == old @total - other.total }
+  claim if succeeds {
+    every edge: Bits {
+      @count_in(edge) == (old self).count_in(edge) - other.count_in(edge)
+    }
+  }
+
   if other.precision != @precision { fail :different_precisions }
   if other.counts.any((edge, count) => count > @count_in(edge)) { fail :negative_count }
 
-  @total -= other.total
   for edge, count in other.counts {
+    invariant @counts.entry_list().sum(entry => entry.value)
+        - _rest.entry_list().sum(entry => entry.value)
+      == @total - other.total
+    invariant every key: Bits {
+      (@counts.get(key) else 0)
+        == (old self).count_in(key) - if _rest.has(key) { 0 } else { other.count_in(key) }
+    }
+
+    invariant every key, held in @counts { held > 0 and grid.is_edge(key, @precision) }
+
     left = @counts[edge] - count
     if left == 0 { @counts.swap_remove(edge) } else { @counts[edge] = left }
   }
+
+  @total -= other.total
 }
 
 // Returns the histogram that recording the same samples with this error would have given. It's
 // refused if that takes a finer precision than this one has.
 pub fn Histogram.coarsened(self, relative_error: F64) -> Histogram fails Refusal {
+  claim succeeds == (grid.precision_for(relative_error) is some(wanted) and wanted <= @precision)
+  claim if succeeds { grid.precision_for(relative_error) == result.precision }
+  claim if succeeds {
+    every edge: Bits {
+      if grid.is_edge(edge, result.precision) { result.through(edge) == @through(edge) }
+    }
+  }
+
   precision = precision_for(relative_error)
   if precision > @precision { fail :finer_precision }
 
   var counts = Map<Bits, Count>()
   for edge, count in @counts {
+    invariant every limit: Bits {
+      if grid.is_edge(limit, precision) {
+        sum_through(counts.entry_list(), limit) + sum_through(_rest.entry_list(), limit)
+          == @through(limit)
+      }
+    }
+
+    invariant counts.entry_list().sum(entry => entry.value)
+        + _rest.entry_list().sum(entry => entry.value)
+      == @total
+
+    proof grid.edges_compare_alike(edge, precision)
+    proof grid.buckets_nest(edge, precision, precision)
     counts.get_or_insert(grid.upper_edge(edge, precision), 0) += count
   }
 
@@ -125,10 +216,34 @@ pub fn Histogram.percentile(self, percent: F64) -> F64? fails Refusal {
 // Returns the sample at a rank, to within the relative error. The smallest sample has rank 1, and
 // the largest has rank `total`. Any other rank gives none.
 pub fn Histogram.value_at_rank(self, rank: Int) -> F64? {
+  claim (result is not none) == (1 <= rank <= @total)
+  claim if result is some(value) {
+    any edge, _ in @counts {
+      @through(edge - 1) < rank <= @through(edge)
+        and identical(value, grid.value_of(grid.midpoint(edge, @precision)))
+    }
+  }
+
   if rank < 1 { return none }
 
+  entries = @sorted_counts()
   var seen = 0
-  for entry in @sorted_counts() {
+  for at, entry in entries {
+    invariant seen == entries[..at].sum(each => each.value) and seen < rank
+
+    proof sums_around(entries, at)
+    proof permutation_sum(entries, @counts.entry_list(), each => if each.key <= entry.key {
+      each.value
+    } else {
+      0
+    })
+
+    proof permutation_sum(entries, @counts.entry_list(), each => if each.key <= entry.key - 1 {
+      each.value
+    } else {
+      0
+    })
+
     seen += entry.value
     if seen >= rank { return grid.value_of(grid.midpoint(entry.key, @precision)) }
   }
@@ -139,6 +254,8 @@ pub fn Histogram.value_at_rank(self, rank: Int) -> F64? {
 // Counts the samples that are at most `limit`. The count is exact if the limit is a bucket's edge.
 // Otherwise `low` leaves out the bucket that the limit is in, and `high` includes it.
 pub fn Histogram.count_at_most(self, limit: F64) -> Bracket fails Refusal {
+  claim fails == limit.is_nan()
+
   if limit.is_nan() { fail :invalid_limit }
   bits = grid.bits_of(limit) else return Bracket { low: 0, high: 0 }
 
@@ -147,6 +264,8 @@ pub fn Histogram.count_at_most(self, limit: F64) -> Bracket fails Refusal {
 
 // Adds up the buckets that end at or below `limit`.
 fn Histogram.count_through(self, limit: Bits) -> Count {
+  claim result == @through(limit)
+
   var sum = 0
   for edge, count in @counts {
     if edge <= limit { sum += count }
@@ -166,7 +285,19 @@ pub fn Histogram.buckets(self) -> List<Bucket> {
 }
 
 fn Histogram.sorted_counts(self) -> List<MapEntry<Bits, Count>> {
+  claim is_permutation(result, @counts.entry_list())
+  claim every j in 0..result.size {
+    every i in 0..j { result[i].key < result[j].key }
+  }
+
   var entries = @counts.entry_list()
   entries.sort_by_int(entry => entry.key)
   entries
+}
+
+// The number of samples in the buckets that end at or below `limit`.
+spec fn Histogram.through(self, limit: Int) -> Int { sum_through(@counts.entry_list(), limit) }
+
+spec fn sum_through(entries: [MapEntry<Bits, Count>], limit: Int) -> Int {
+  entries.sum(entry => if entry.key <= limit { entry.value } else { 0 })
 }

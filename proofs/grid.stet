@@ -118,3 +118,13 @@ pub proof fn midpoint_is_within_error(bits: Bits, precision: Precision) {
     exact_is_linear(midpoint(bits, precision), (bits - 1) / (1 << 52))
   }
 }
+
+// Moving a float up to its bucket's edge never takes it past another edge.
+pub proof fn edges_compare_alike(bits: Bits, precision: Precision) {
+  claim every edge: Bits {
+    if is_edge(edge, precision) { (upper_edge(bits, precision) <= edge) == (bits <= edge) }
+  } by {
+    edges_surround(bits, precision)
+    if bits <= edge { buckets_are_in_order(bits, edge, precision) }
+  }
+}
