@@ -13,7 +13,7 @@ pub type Count = Int where it >= 0
 
 // Two histograms are equal if they have the same precision and the same count in every bucket.
 pub type Histogram {
-  precision: Precision,
+  internal readonly precision: Precision,
   counts: Map<Bits, Count>,  // The key is a bucket's upper edge. An empty bucket has no entry.
   pub readonly total: Count,
 }
@@ -204,7 +204,7 @@ pub fn Histogram.coarsened(self, relative_error: F64) -> Histogram fails Refusal
 // The number of samples that are exactly zero.
 pub fn Histogram.zero_count(self) -> Count { @count_in(0) }
 
-fn Histogram.count_in(self, edge: Bits) -> Count { @counts.get(edge) else 0 }
+internal fn Histogram.count_in(self, edge: Bits) -> Count { @counts.get(edge) else 0 }
 
 // Returns the sample at a percentile from 0 to 100, to within the relative error, or none if there
 // are no samples. That's the first sample in sorted order that covers this percent of them.
@@ -296,7 +296,9 @@ fn Histogram.sorted_counts(self) -> List<MapEntry<Bits, Count>> {
 }
 
 // The number of samples in the buckets that end at or below `limit`.
-spec fn Histogram.through(self, limit: Int) -> Int { sum_through(@counts.entry_list(), limit) }
+internal spec fn Histogram.through(self, limit: Int) -> Int {
+  sum_through(@counts.entry_list(), limit)
+}
 
 spec fn sum_through(entries: [MapEntry<Bits, Count>], limit: Int) -> Int {
   entries.sum(entry => if entry.key <= limit { entry.value } else { 0 })

@@ -128,3 +128,11 @@ pub proof fn edges_compare_alike(bits: Bits, precision: Precision) {
     if bits <= edge { buckets_are_in_order(bits, edge, precision) }
   }
 }
+
+// The last bucket ends at infinity, but its midpoint is below that.
+pub proof fn midpoint_is_finite(bits: Bits, precision: Precision) {
+  require bits < infinity
+  claim midpoint(bits, precision) < infinity
+}
+
+pub proof fn infinity_is_edge(precision: Precision) { claim is_edge(infinity, precision) }

@@ -11,3 +11,60 @@ proof fn sums_around(entries: [MapEntry<Bits, Count>], at: Int) {
   claim sum_through(entries, entries[at].key - 1) == entries[..at].sum(entry => entry.value)
   claim sum_through(entries, entries[at].key) == entries[..at + 1].sum(entry => entry.value)
 }
+
+// A bucket's count is the step that the cumulative count takes at its upper edge.
+internal proof fn count_is_step(h: Histogram, edge: Bits) {
+  claim h.through(edge) == h.through(edge - 1) + h.count_in(edge)
+  claim h.through(-1) == 0
+
+  count_as_sum(h, edge)
+}
+
+proof fn count_as_sum(h: Histogram, edge: Bits) {
+  claim h.count_in(edge)
+    == h.counts.entry_list().sum(entry => if entry.key == edge { entry.value } else { 0 })
+
+  map_sum_without(h.counts.entry_list(), edge, entry => if entry.key == edge {
+    entry.value
+  } else {
+    0
+  })
+}
+
+// The cumulative count is flat inside a bucket.
+internal proof fn flat_inside_bucket(h: Histogram, bits: Bits, limit: Bits) {
+  require grid.lower_edge(bits, h.precision) <= limit < grid.upper_edge(bits, h.precision)
+  claim h.through(limit) == h.through(grid.lower_edge(bits, h.precision))
+
+  spec low = grid.lower_edge(bits, h.precision)
+  prove every entry in h.counts.entry_list() { not (low < entry.key <= limit) } by {
+    if low < entry.key <= limit { grid.same_bucket(bits, entry.key, h.precision) }
+  }
+}
+
+internal proof fn total_is_through_infinity(h: Histogram) {
+  claim h.total == h.through(grid.infinity)
+}
+
+internal proof fn counts_add_up(whole: Histogram, a: Histogram, b: Histogram, limit: Bits) {
+  require every edge: Bits { whole.count_in(edge) == a.count_in(edge) + b.count_in(edge) }
+  claim whole.through(limit) == a.through(limit) + b.through(limit)
+  decreases limit
+
+  count_is_step(whole, limit)
+  count_is_step(a, limit)
+  count_is_step(b, limit)
+  if limit > 0 { counts_add_up(whole, a, b, limit - 1) }
+}
+
+internal proof fn same_counts_are_equal(a: Histogram, b: Histogram) {
+  require a.precision == b.precision, a.total == b.total
+  require every edge: Bits { a.count_in(edge) == b.count_in(edge) }
+  claim a == b
+
+  prove every edge: Bits { a.counts.get(edge) == b.counts.get(edge) }
+}
+
+internal proof fn only_edges_have_counts(h: Histogram, bits: Bits) {
+  claim grid.is_edge(bits, h.precision) or h.count_in(bits) == 0
+}
