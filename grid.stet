@@ -35,6 +35,9 @@ pub fn relative_error(precision: Precision) -> F64 {
 pub fn precision_for(error: F64) -> Precision? {
   claim (result is not none) == (0.0 <= error < 1.0)
   claim if result is some(precision) { relative_error(precision) <= error }
+  claim if result is some(precision) {
+    every lower in 0..precision { relative_error(lower) > error }
+  }
 
   if not (0.0 <= error < 1.0) { return none }
   for precision in 0..fraction_bits {

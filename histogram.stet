@@ -5,6 +5,8 @@ pub module
 
 part proofs/histogram
 
+must only panic explicitly
+
 import ./grid { Bits, Precision }
 import ./ranks
 
@@ -255,6 +257,7 @@ pub fn Histogram.value_at_rank(self, rank: Int) -> F64? {
 // Otherwise `low` leaves out the bucket that the limit is in, and `high` includes it.
 pub fn Histogram.count_at_most(self, limit: F64) -> Bracket fails Refusal {
   claim fails == limit.is_nan()
+  claim never panics
 
   if limit.is_nan() { fail :invalid_limit }
   bits = grid.bits_of(limit) else return Bracket { low: 0, high: 0 }

@@ -1,6 +1,6 @@
 // The package's rules, as laws about its real calls. This file is only here for its proofs, and the
 // package's users can't import it.
-import ./grid { Bits }
+import ./grid { Bits, Precision }
 import ./histogram { Histogram }
 
 pub type Sample = F64 where 0.0 <= it <= F64.max_value()
@@ -42,6 +42,13 @@ pub proof fn total_is_size(h: Histogram, samples: [Sample]) {
 
   grid.infinity_is_edge(h.precision)
   histogram.total_is_through_infinity(h)
+}
+
+pub proof fn zeros_are_counted(h: Histogram, samples: [Sample]) {
+  require holds(h, samples)
+  claim h.zero_count() == samples.count(sample => sample == 0.0)
+
+  count_is_of_samples(h, samples, 0)
 }
 
 // The value at each rank is within the relative error of the sample that sorting puts there.
@@ -117,6 +124,14 @@ pub proof fn counts_are_bracketed(h: Histogram, samples: [Sample], limit: F64) {
     h.count_at_most(limit).low == h.count_at_most(limit).high
   }
 
+  // Between edges, the bracket is the true counts at the two edges around the limit.
+  claim if grid.bits_of(limit) is some(bits) and not grid.is_edge(bits, h.precision) {
+    h.count_at_most(limit).low
+        == at_most(samples, grid.value_of(grid.lower_edge(bits, h.precision)))
+      and h.count_at_most(limit).high
+        == at_most(samples, grid.value_of(grid.upper_edge(bits, h.precision)))
+  }
+
   if grid.bits_of(limit) is some(bits) {
     grid.edges_surround(bits, h.precision)
     grid.buckets_nest(bits, h.precision, h.precision)
@@ -127,4 +142,131 @@ pub proof fn counts_are_bracketed(h: Histogram, samples: [Sample], limit: F64) {
       <= at_most(samples, grid.value_of(grid.upper_edge(bits, h.precision)))
     if not grid.is_edge(bits, h.precision) { histogram.flat_inside_bucket(h, bits, bits) }
   }
+}
+
+// The samples and the precision decide the histogram, whatever calls made it and in whatever order.
+pub proof fn samples_decide(a: Histogram, in_a: [Sample], b: Histogram, in_b: [Sample]) {
+  require holds(a, in_a), holds(b, in_b), is_permutation(in_a, in_b), a.precision == b.precision
+  claim a == b
+
+  total_is_size(a, in_a)
+  total_is_size(b, in_b)
+  prove every bits: Bits { a.count_in(bits) == b.count_in(bits) } by {
+    count_is_of_samples(a, in_a, bits)
+    count_is_of_samples(b, in_b, bits)
+  }
+
+  histogram.same_counts_are_equal(a, b)
+}
+
+spec fn in_bucket(samples: [Sample], edge: Bits, precision: Precision) -> Int {
+  if edge == 0 { return at_most(samples, grid.value_of(0)) }
+  if not grid.is_edge(edge, precision) { return 0 }
+  at_most(samples, grid.value_of(edge))
+    - at_most(samples, grid.value_of(grid.lower_edge(edge, precision)))
+}
+
+proof fn count_is_of_samples(h: Histogram, samples: [Sample], edge: Bits) {
+  require holds(h, samples)
+  claim h.count_in(edge) == in_bucket(samples, edge, h.precision)
+
+  histogram.count_is_step(h, edge)
+  histogram.only_edges_have_counts(h, edge)
+  grid.edges_surround(edge, h.precision)
+  grid.lower_edge_is_edge(edge, h.precision)
+  if edge > 0 and grid.is_edge(edge, h.precision) {
+    histogram.flat_inside_bucket(h, edge, edge - 1)
+  }
+}
+
+// Merging gives the histogram of both lists of samples.
+pub fn merge_shard(edit h: Histogram, samples: [Sample], shard: Histogram, added: [Sample]) {
+  proved require holds(h, samples), holds(shard, added), h.precision == shard.precision
+  claim succeeds and holds(h, samples + added) and h.precision == shard.precision
+
+  proof total_is_size(h, samples)
+  proof total_is_size(shard, added)
+  spec before = h
+  h.merge(shard)
+  prove every edge: Bits {
+    h.through(edge) == before.through(edge) + shard.through(edge)
+  } by {
+    histogram.counts_add_up(h, before, shard, edge)
+  }
+}
+
+// Shards can be merged in any order, and give just what recording all of their samples does.
+pub fn merging_matches_recording(shards: [List<Sample>], all: [Sample], error: F64) -> Bool {
+  proved require is_permutation(shards.flat_map(shard => shard), all), 0.0 <= error < 1.0
+  claim succeeds and result
+
+  var merged = Histogram.new(error), seen = List<Sample>()
+  for at, shard in shards {
+    invariant identical(seen, shards[..at].flat_map(each => each))
+    invariant holds(merged, seen) and grid.precision_for(error) == merged.precision
+
+    merge_shard(edit merged, seen, record_all(shard, error), shard)
+    seen.extend(shard)
+  }
+
+  whole = record_all(all, error)
+  proof samples_decide(merged, seen, whole, all)
+  merged == whole
+}
+
+// Subtracting a shard undoes merging it.
+pub fn subtracting_undoes_merging(h: Histogram, shard: Histogram) -> Bool {
+  claim succeeds and result
+
+  var changed = copy h
+  changed.merge(shard) catch _ { return changed == h }
+  changed.subtract(shard)
+  proof histogram.same_counts_are_equal(changed, h)
+  changed == h
+}
+
+// Subtracting an earlier snapshot is never refused, and leaves the samples recorded since.
+pub fn subtract_snapshot(
+  edit h: Histogram,
+  snapshot: Histogram,
+  earlier: [Sample],
+  since: [Sample],
+) {
+  proved require holds(h, earlier + since),
+    holds(snapshot, earlier),
+    h.precision == snapshot.precision
+  claim succeeds and holds(h, since)
+
+  prove every edge: Bits { snapshot.count_in(edge) <= h.count_in(edge) } by {
+    count_is_of_samples(h, earlier + since, edge)
+    count_is_of_samples(snapshot, earlier, edge)
+    grid.edges_surround(edge, h.precision)
+    prove in_bucket(since, edge, h.precision) >= 0
+  }
+
+  spec before = h
+  h.subtract(snapshot)
+  prove every edge: Bits {
+    before.through(edge) == h.through(edge) + snapshot.through(edge)
+  } by {
+    histogram.counts_add_up(before, h, snapshot, edge)
+  }
+}
+
+// Coarsening to any wider error gives just what recording with that error does.
+pub fn coarsening_matches_recording(samples: [Sample], narrow: F64, wide: F64) -> Bool {
+  proved require 0.0 <= narrow <= wide < 1.0
+  claim succeeds and result
+
+  fine = record_all(samples, narrow)
+  coarse = fine.coarsened(wide)
+  prove every edge: Bits {
+    if grid.is_edge(edge, coarse.precision) { grid.is_edge(edge, fine.precision) }
+  } by {
+    grid.coarse_edge_is_fine(edge, fine.precision, coarse.precision)
+  }
+
+  direct = record_all(samples, wide)
+  proof samples_decide(coarse, samples, direct, samples)
+  coarse == direct
 }

@@ -15,5 +15,5 @@ pub fn of_percent(percent: F64, total: Int) -> Int? {
   // same answer as rounding up once, and needs no power that could overflow.
   var rank = i128(digits) * total
   for _ in exponent..2 { rank = (rank + 9) / 10 }
-  max(Int(rank), 1)
+  max(Int.of(rank) else panic("a rank is at most the total"), 1)
 }

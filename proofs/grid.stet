@@ -136,3 +136,8 @@ pub proof fn midpoint_is_finite(bits: Bits, precision: Precision) {
 }
 
 pub proof fn infinity_is_edge(precision: Precision) { claim is_edge(infinity, precision) }
+
+pub proof fn coarse_edge_is_fine(bits: Bits, fine: Precision, coarse: Precision) {
+  require coarse <= fine
+  claim if is_edge(bits, coarse) { is_edge(bits, fine) }
+}
