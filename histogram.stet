@@ -3,10 +3,12 @@
 
 pub module
 
-part proofs/histogram
+part sending, proofs/histogram
 
 must only panic explicitly
 
+import bytes { Bytes }
+import json { Json }
 import ./grid { Bits, Precision }
 import ./ranks
 
