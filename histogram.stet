@@ -242,12 +242,6 @@ pub fn Histogram.value_at_rank(self, rank: Int) -> F64? {
       0
     })
 
-    proof permutation_sum(entries, @counts.entry_list(), each => if each.key <= entry.key - 1 {
-      each.value
-    } else {
-      0
-    })
-
     seen += entry.value
     if seen >= rank { return grid.value_of(grid.midpoint(entry.key, @precision)) }
   }

@@ -27,6 +27,7 @@ pub fn record_all(samples: [Sample], relative_error: F64) -> Histogram {
 
   var h = Histogram.new(relative_error)
   for at, sample in samples {
+    // Each call of `record` keeps the histogram true to the samples so far.
     invariant holds(h, samples[..at]) and grid.precision_for(relative_error) == h.precision
 
     proof total_is_size(h, samples[..at])
@@ -41,7 +42,6 @@ pub proof fn total_is_size(h: Histogram, samples: [Sample]) {
   claim h.total == samples.size
 
   grid.infinity_is_edge(h.precision)
-  histogram.total_is_through_infinity(h)
 }
 
 pub proof fn zeros_are_counted(h: Histogram, samples: [Sample]) {
@@ -92,14 +92,14 @@ proof fn rank_is_in_bucket(
   claim grid.midpoint(edge, h.precision) == grid.midpoint(truth, h.precision)
 
   rank_by_counting(samples, sorted, rank, grid.value_of(edge))
-  prove truth <= edge
   if edge > 0 {
     spec low = grid.lower_edge(edge, h.precision)
-    grid.edges_surround(edge, h.precision)
     grid.lower_edge_is_edge(edge, h.precision)
-    histogram.flat_inside_bucket(h, edge, edge - 1)
     rank_by_counting(samples, sorted, rank, grid.value_of(low))
-    prove low < truth
+
+    // Fewer than `rank` samples are at or below the lower edge, and at least that many are at or
+    // below the upper one, so the sample at that rank is between them.
+    prove low < truth <= edge
     grid.same_bucket(edge, truth, h.precision)
   }
 }
@@ -110,7 +110,6 @@ proof fn rank_by_counting(samples: [Sample], sorted: [Sample], rank: Int, limit:
 
   prove at_most(samples, limit) == at_most(sorted, limit)
   prove every i in 0..rank { sorted[i] <= sorted[rank - 1] }
-  prove every i in rank - 1..sorted.size { sorted[rank - 1] <= sorted[i] }
   prove at_most(sorted, limit) == at_most(sorted[..rank], limit) + at_most(sorted[rank..], limit)
   prove at_most(sorted, limit)
     == at_most(sorted[..rank - 1], limit) + at_most(sorted[rank - 1..], limit)
@@ -136,10 +135,6 @@ pub proof fn counts_are_bracketed(h: Histogram, samples: [Sample], limit: F64) {
     grid.edges_surround(bits, h.precision)
     grid.buckets_nest(bits, h.precision, h.precision)
     grid.lower_edge_is_edge(bits, h.precision)
-    prove at_most(samples, grid.value_of(grid.lower_edge(bits, h.precision)))
-      <= at_most(samples, limit)
-    prove at_most(samples, limit)
-      <= at_most(samples, grid.value_of(grid.upper_edge(bits, h.precision)))
     if not grid.is_edge(bits, h.precision) { histogram.flat_inside_bucket(h, bits, bits) }
   }
 }
@@ -171,8 +166,6 @@ proof fn count_is_of_samples(h: Histogram, samples: [Sample], edge: Bits) {
   claim h.count_in(edge) == in_bucket(samples, edge, h.precision)
 
   histogram.count_is_step(h, edge)
-  histogram.only_edges_have_counts(h, edge)
-  grid.edges_surround(edge, h.precision)
   grid.lower_edge_is_edge(edge, h.precision)
   if edge > 0 and grid.is_edge(edge, h.precision) {
     histogram.flat_inside_bucket(h, edge, edge - 1)
@@ -203,7 +196,6 @@ pub fn merging_matches_recording(shards: [List<Sample>], all: [Sample], error: F
   var merged = Histogram.new(error), seen = List<Sample>()
   for at, shard in shards {
     invariant identical(seen, shards[..at].flat_map(each => each))
-    invariant holds(merged, seen) and grid.precision_for(error) == merged.precision
 
     merge_shard(edit merged, seen, record_all(shard, error), shard)
     seen.extend(shard)
@@ -221,7 +213,6 @@ pub fn subtracting_undoes_merging(h: Histogram, shard: Histogram) -> Bool {
   var changed = copy h
   changed.merge(shard) catch _ { return changed == h }
   changed.subtract(shard)
-  proof histogram.same_counts_are_equal(changed, h)
   changed == h
 }
 
@@ -238,9 +229,7 @@ pub fn subtract_snapshot(
   claim succeeds and holds(h, since)
 
   prove every edge: Bits { snapshot.count_in(edge) <= h.count_in(edge) } by {
-    count_is_of_samples(h, earlier + since, edge)
     count_is_of_samples(snapshot, earlier, edge)
-    grid.edges_surround(edge, h.precision)
     prove in_bucket(since, edge, h.precision) >= 0
   }
 

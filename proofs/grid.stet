@@ -18,7 +18,6 @@ proof fn run_shares_high_bits(a: Bits, b: Bits, shift: Precision) {
   claim shift > 0 and a.bit_width() <= shift or a.bit_width() == b.bit_width()
 
   prove a >> shift == b >> shift
-  width_after_shift(a, shift)
   width_after_shift(b, shift)
 }
 
@@ -33,7 +32,6 @@ pub proof fn same_bucket(a: Bits, b: Bits, precision: Precision) {
   claim upper_edge(b, precision) == upper_edge(a, precision)
 
   run_shares_high_bits(a - 1, b - 1, shift_above(a - 1, precision))
-  prove shift_above(a - 1, precision) == shift_above(b - 1, precision)
 }
 
 // A larger float is never in a lower bucket.
@@ -41,8 +39,6 @@ pub proof fn buckets_are_in_order(a: Bits, b: Bits, precision: Precision) {
   require a <= b
   claim upper_edge(a, precision) <= upper_edge(b, precision)
 
-  edges_surround(a, precision)
-  edges_surround(b, precision)
   if 0 < a and b <= upper_edge(a, precision) { same_bucket(a, b, precision) }
 }
 
@@ -62,7 +58,6 @@ pub proof fn lower_edge_is_edge(bits: Bits, precision: Precision) {
   spec low = lower_edge(bits, precision)
   claim upper_edge(low, precision) == low
   edges_surround(bits, precision)
-  edges_surround(low, precision)
   if upper_edge(low, precision) > low {
     same_bucket(bits, low + 1, precision)
     same_bucket(low, low + 1, precision)
@@ -89,10 +84,11 @@ proof fn midpoint_is_near_in_bits(bits: Bits, precision: Precision) {
   spec shift = shift_above(bits - 1, precision)
   edges_surround(bits, precision)
   bucket_is_narrow(bits, precision)
-  prove (middle - bits).abs() * 2 <= 1 << shift
   prove shift > 0 or middle == bits
+
+  // The midpoint is at most half of the bucket's width away.
+  prove (middle - bits).abs() * 2 <= 1 << shift
   shift_of_sum(shift, precision)
-  prove (middle - bits).abs() * 2 * (1 << precision) <= (1 << shift) * (1 << precision)
 }
 
 // Floats are evenly spaced from one power of two up to the next.
@@ -104,8 +100,6 @@ proof fn exact_is_linear(bits: Bits, exponent: Int) {
     } else {
       (bits - (exponent - 1) * (1 << 52)) * (1 << (exponent - 1))
     }
-
-  if exponent > 0 { shift_of_sum(exponent - 1, 1) }
 }
 
 // This holds for every float, including the subnormal ones.
@@ -124,7 +118,6 @@ pub proof fn edges_compare_alike(bits: Bits, precision: Precision) {
   claim every edge: Bits {
     if is_edge(edge, precision) { (upper_edge(bits, precision) <= edge) == (bits <= edge) }
   } by {
-    edges_surround(bits, precision)
     if bits <= edge { buckets_are_in_order(bits, edge, precision) }
   }
 }

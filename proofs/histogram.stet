@@ -16,19 +16,6 @@ proof fn sums_around(entries: [MapEntry<Bits, Count>], at: Int) {
 internal proof fn count_is_step(h: Histogram, edge: Bits) {
   claim h.through(edge) == h.through(edge - 1) + h.count_in(edge)
   claim h.through(-1) == 0
-
-  count_as_sum(h, edge)
-}
-
-proof fn count_as_sum(h: Histogram, edge: Bits) {
-  claim h.count_in(edge)
-    == h.counts.entry_list().sum(entry => if entry.key == edge { entry.value } else { 0 })
-
-  map_sum_without(h.counts.entry_list(), edge, entry => if entry.key == edge {
-    entry.value
-  } else {
-    0
-  })
 }
 
 // The cumulative count is flat inside a bucket.
@@ -42,10 +29,6 @@ internal proof fn flat_inside_bucket(h: Histogram, bits: Bits, limit: Bits) {
   }
 }
 
-internal proof fn total_is_through_infinity(h: Histogram) {
-  claim h.total == h.through(grid.infinity)
-}
-
 internal proof fn counts_add_up(whole: Histogram, a: Histogram, b: Histogram, limit: Bits) {
   require every edge: Bits { whole.count_in(edge) == a.count_in(edge) + b.count_in(edge) }
   claim whole.through(limit) == a.through(limit) + b.through(limit)
@@ -53,7 +36,6 @@ internal proof fn counts_add_up(whole: Histogram, a: Histogram, b: Histogram, li
 
   count_is_step(whole, limit)
   count_is_step(a, limit)
-  count_is_step(b, limit)
   if limit > 0 { counts_add_up(whole, a, b, limit - 1) }
 }
 
@@ -61,10 +43,4 @@ internal proof fn same_counts_are_equal(a: Histogram, b: Histogram) {
   require a.precision == b.precision, a.total == b.total
   require every edge: Bits { a.count_in(edge) == b.count_in(edge) }
   claim a == b
-
-  prove every edge: Bits { a.counts.get(edge) == b.counts.get(edge) }
-}
-
-internal proof fn only_edges_have_counts(h: Histogram, bits: Bits) {
-  claim grid.is_edge(bits, h.precision) or h.count_in(bits) == 0
 }
