@@ -19,10 +19,17 @@ pub type Precision = Int where 0 <= it <= fraction_bits
 
 // Returns none for a negative number or NaN.
 pub fn bits_of(value: F64) -> Bits? {
+  claim (result is not none) == (value >= 0.0)
+  claim if result is some(bits) { F64.from_bits(u64(bits)) == value }
+
   if value >= 0.0 { Bits(Int(value.abs().bits())) } else { none }
 }
 
-pub fn value_of(bits: Bits) -> F64 { F64.from_bits(u64(bits)) }
+pub fn value_of(bits: Bits) -> F64 {
+  claim result.bits() == u64(bits)
+
+  F64.from_bits(u64(bits))
+}
 
 // The most by which a bucket's midpoint can differ from a sample in it, relative to that sample.
 pub fn relative_error(precision: Precision) -> F64 {

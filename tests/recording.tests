@@ -1,4 +1,4 @@
-import histogram { Bucket, Histogram }
+import histogram { Bucket, Histogram, Refusal }
 import ./samples { Accuracy, Sample, histogram_of, values_of }
 
 test "the error is the one asked for, rounded down to a power of two" {
@@ -69,4 +69,9 @@ test "the range and the precision limit the buckets, however many samples there 
 
   recorded.record(1e300)
   expect recorded.buckets().size == 7 * 64 + 1
+}
+
+test "a refusal's message has the value that was refused" {
+  expect "{Refusal.invalid_sample(-2.5)}"
+    == "a sample has to be finite and not negative, but got -2.5"
 }
