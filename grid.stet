@@ -9,6 +9,7 @@
 part proofs/grid
 
 const fraction_bits = 52
+const one = 0x3ff0_0000_0000_0000
 pub const infinity = 0x7ff0_0000_0000_0000
 
 // A float from zero to infinity. Infinity is never a sample, but is the last bucket's upper edge.
@@ -91,6 +92,15 @@ pub spec fn exact(bits: Bits) -> Int {
 pub spec fn is_within_error(estimate: Bits, truth: Bits, precision: Precision) -> Bool {
   (exact(estimate) - exact(truth)).abs() * (2 << precision) <= exact(truth)
     and (precision < 52 or estimate == truth)
+}
+
+// Whether |estimate - truth| <= error * truth, for the numbers that these floats stand for. This
+// says nothing of buckets or precisions.
+pub spec fn is_within(estimate: F64, truth: F64, error: F64) -> Bool {
+  bits_of(estimate) is some(estimated)
+    and bits_of(truth) is some(actual)
+    and bits_of(error) is some(allowed)
+    and (exact(estimated) - exact(actual)).abs() * exact(one) <= exact(allowed) * exact(actual)
 }
 
 pub spec fn is_edge(bits: Bits, precision: Precision) -> Bool {

@@ -78,7 +78,12 @@ fn precision_for(relative_error: F64) -> Precision fails Refusal {
 
 // The error that this histogram keeps to: the one that was asked for, rounded down to a power of
 // two, or 0 if that's finer than a float.
-pub fn Histogram.relative_error(self) -> F64 { grid.relative_error(@precision) }
+pub fn Histogram.relative_error(self) -> F64 {
+  // Asking for this error gives this precision again.
+  claim grid.precision_for(result) == @precision
+
+  grid.relative_error(@precision)
+}
 
 // Records a sample, which has to be finite and not negative.
 pub fn Histogram.record(edit self, value: F64, times: Count = 1) fails Refusal {
@@ -213,6 +218,15 @@ internal fn Histogram.count_in(self, edge: Bits) -> Count { @counts.get(edge) el
 // Returns the sample at a percentile from 0 to 100, to within the relative error, or none if there
 // are no samples. That's the first sample in sorted order that covers this percent of them.
 pub fn Histogram.percentile(self, percent: F64) -> F64? fails Refusal {
+  claim never panics
+  claim succeeds == ranks.is_percent(percent)
+  claim if succeeds { (result is none) == (@total == 0) }
+  claim if succeeds {
+    any rank: Int {
+      ranks.is_nearest_rank(rank, percent, @total) and identical(result, @value_at_rank(rank))
+    }
+  }
+
   rank = ranks.of_percent(percent, @total) else fail :invalid_percent(percent)
   @value_at_rank(rank)
 }

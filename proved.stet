@@ -2,6 +2,7 @@
 // package's users can't import it.
 import ./grid { Bits, Precision }
 import ./histogram { Histogram }
+import ./ranks
 
 pub type Sample = F64 where 0.0 <= it <= F64.max_value()
 
@@ -75,6 +76,32 @@ pub proof fn ranks_are_within_error(h: Histogram, samples: [Sample], sorted: [Sa
 
   grid.midpoint_is_within_error(truth, h.precision)
   grid.midpoint_is_finite(truth, h.precision)
+}
+
+// Every percentile is within the error that the user chose of the sample that sorting puts at its
+// rank. This is the spec's first rule.
+pub proof fn percentiles_are_within_error(
+  h: Histogram,
+  error: F64,
+  samples: [Sample],
+  sorted: [Sample],
+  percent: F64,
+  rank: Int,
+) {
+  require holds(h, samples), grid.precision_for(error) == h.precision
+  require is_permutation(sorted, samples), sorted.is_sorted(), samples.size > 0
+  require ranks.is_percent(percent), ranks.is_nearest_rank(rank, percent, samples.size)
+  claim 1 <= rank <= sorted.size
+    and h.percentile(percent) is some(value)
+    and value.is_finite()
+    and grid.is_within(value, sorted[rank - 1], error)
+
+  total_is_size(h, samples)
+  ranks.nearest_rank_is_found(rank, percent, samples.size)
+  ranks_are_within_error(h, samples, sorted, rank)
+  if h.value_at_rank(rank) is some(value) {
+    grid.precision_keeps_to_error(value, sorted[rank - 1], error, h.precision)
+  }
 }
 
 proof fn rank_is_in_bucket(

@@ -60,3 +60,9 @@ pub spec fn covers(count: Int, total: Int, percent: F64) -> Bool {
   (digits, exponent) = percent.decimal_digits() else return false
   count * 100 * pow10(-exponent) >= total * digits * pow10(exponent)
 }
+
+// A percent has only one nearest rank.
+pub proof fn nearest_rank_is_found(rank: Int, percent: F64, total: Int) {
+  require total >= 0, is_percent(percent), is_nearest_rank(rank, percent, total)
+  claim of_percent(percent, total) == rank
+}

@@ -134,3 +134,51 @@ pub proof fn coarse_edge_is_fine(bits: Bits, fine: Precision, coarse: Precision)
   require coarse <= fine
   claim if is_edge(bits, coarse) { is_edge(bits, fine) }
 }
+
+// `exact` agrees with the floats about zero, one and order.
+pub proof fn exact_agrees_with_floats(a: Bits, b: Bits) {
+  claim exact(0) == 0 and value_of(0) == 0.0
+  claim exact(one) == 1 << 1074 and value_of(one) == 1.0
+  claim (value_of(a) < value_of(b)) == (exact(a) < exact(b))
+
+  if a < b { exact_grows(a, b) }
+  if b < a { exact_grows(b, a) }
+}
+
+proof fn exact_grows(a: Bits, b: Bits) {
+  require a < b
+  claim 0 <= exact(a) < exact(b)
+
+  spec low = a / (1 << 52)
+  spec high = b / (1 << 52)
+  if 0 < low < high {
+    shift_of_sum(low, high - 1 - low)
+    prove (1 << low) <= (1 << (high - 1))
+    prove exact(a) < (1 << 52) * (1 << low)
+    prove (1 << 52) * (1 << (high - 1)) <= exact(b)
+  }
+}
+
+proof fn relative_errors_are_exact() {
+  claim every precision in 0..52 {
+    relative_error(precision) == value_of((1022 - precision) * (1 << 52))
+  }
+}
+
+// The precision that's picked for an error keeps to that error.
+pub proof fn precision_keeps_to_error(estimate: F64, truth: F64, error: F64, precision: Precision) {
+  require precision_for(error) == precision
+  require bits_of(estimate) is some(estimated)
+    and bits_of(truth) is some(actual)
+    and is_within_error(estimated, actual, precision)
+  claim is_within(estimate, truth, error)
+
+  if precision < 52 {
+    spec kept = (1022 - precision) * (1 << 52)
+    spec allowed = bits_of(error) else 0
+    relative_errors_are_exact()
+    prove kept <= allowed
+    if kept < allowed { exact_grows(kept, allowed) }
+    prove exact(kept) * (2 << precision) == exact(one) by { cases precision }
+  }
+}
