@@ -6,7 +6,7 @@
 //
 // A bucket includes its upper edge and not its lower one. Zero has a bucket to itself.
 
-part proofs/grid
+part proofs/grid, proofs/spacing
 
 const fraction_bits = 52
 const one = 0x3ff0_0000_0000_0000
@@ -105,4 +105,13 @@ pub spec fn is_within(estimate: F64, truth: F64, error: F64) -> Bool {
 
 pub spec fn is_edge(bits: Bits, precision: Precision) -> Bool {
   upper_edge(bits, precision) == bits
+}
+
+// A power of two, counted in doublings of the smallest float. So 1074 is 1.0, and 2098 is infinity.
+pub type Power = Int where 0 <= it <= 2098
+
+// The width of each bucket from this power of two up to the next, as a multiple of the smallest
+// float. The very lowest powers have too few floats to go round, and get a bucket for each.
+pub spec fn equal_width(power: Power, precision: Precision) -> Int {
+  1 << max(power - precision, 0)
 }

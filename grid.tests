@@ -65,6 +65,23 @@ test "every power of two is split into equal buckets" {
   }
 }
 
+test "the first, last and some middle buckets of every power of two are equal, at every precision" {
+  for exponent in -1074..=1023 {
+    start = F64(1).ldexp(exponent)
+    for precision in 0..=52 {
+      width = max(start.ldexp(-precision), smallest)
+      count = (start / width).to_int() else panic("a power of two has at most 2^52 buckets")
+      for step in [0, count / 3, count / 2, count - 1] {
+        low = start + F64(step) * width
+        first = low.nextafter(F64.infinity())
+        middle = if first == low + width { first } else { low + width / 2.0 }
+        expect bucket_at(first, precision) == (low, middle, low + width)
+        expect bucket_at(low + width, precision) == (low, middle, low + width)
+      }
+    }
+  }
+}
+
 test "the midpoint is within the error at both ends of every power of two, at every precision" {
   for exponent in -1074..=1023 {
     power = F64(1).ldexp(exponent)

@@ -1,0 +1,172 @@
+// Where the edges are, as numbers. The other laws take an edge to be whatever `upper_edge` returns,
+// and these say what that is without looking at how it's worked out.
+
+part of grid
+
+// Each power of two is split into equal buckets. A float's bucket runs from the multiple of their
+// width that's just below it to the next, and its midpoint is halfway, unless it's the only float
+// there.
+pub proof fn buckets_are_equal(bits: Bits, power: Power, precision: Precision) {
+  require 1 << power < exact(bits) <= 2 << power
+
+  spec width = equal_width(power, precision)
+  spec low = exact(lower_edge(bits, precision))
+  spec high = exact(upper_edge(bits, precision))
+  spec middle = exact(midpoint(bits, precision))
+  claim 1 << power <= low < exact(bits) <= high <= 2 << power
+  claim high - low == width
+  claim low % width == 0
+  claim is_edge(bits, precision) == (exact(bits) % width == 0)
+  claim if upper_edge(bits, precision) - lower_edge(bits, precision) == 1 {
+    middle == high
+  } else {
+    middle - low == high - middle
+  }
+
+  power_is_found(bits, power)
+  spec start = start_of(power)
+  spec step = step_of(power)
+  spec shift = shift_above(bits - 1, precision)
+  bucket_in_bits(bits, power, precision)
+  exact_in_power(bits, power)
+  exact_in_power(lower_edge(bits, precision), power)
+  exact_in_power(upper_edge(bits, precision), power)
+  exact_in_power(midpoint(bits, precision), power)
+  shift_of_sum(shift, step)
+  prove width == (1 << shift) * (1 << step)
+  shift_of_sum(min(power, 52), step)
+  shift_of_sum(min(power, 52) - shift, shift)
+  spec before = (lower_edge(bits, precision) - start) / (1 << shift)
+  prove lower_edge(bits, precision) - start == before * (1 << shift)
+  prove low == ((1 << (min(power, 52) - shift)) + before) * width
+  multiple_divides((1 << (min(power, 52) - shift)) + before, width)
+  multiple_divides((1 << (min(power, 52) - shift)) + before + 1, width)
+  exact_agrees_with_floats(bits, upper_edge(bits, precision))
+  if exact(bits) < high {
+    no_multiple_between((1 << (min(power, 52) - shift)) + before, width, exact(bits))
+  }
+}
+
+proof fn no_multiple_between(times: Int, width: Int, number: Int) {
+  require times >= 0, width > 0, times * width < number < (times + 1) * width
+  claim number % width != 0
+
+  prove number / width == times
+}
+
+proof fn multiple_divides(times: Int, width: Int) {
+  require times >= 0, width > 0
+  claim (times * width) % width == 0
+}
+
+// Every float above the smallest is in one of those powers of two, and the smallest has a bucket to
+// itself, as zero does.
+pub proof fn powers_cover_the_floats(bits: Bits, precision: Precision) {
+  claim if bits <= 1 {
+    lower_edge(bits, precision) == 0
+      and midpoint(bits, precision) == bits
+      and upper_edge(bits, precision) == bits
+  } else {
+    1 << power_below(bits) < exact(bits) <= 2 << power_below(bits)
+  }
+
+  if bits > 1 { is_in_its_power(bits) }
+}
+
+// The bit pattern of a power of two.
+spec fn start_of(power: Power) -> Bits {
+  if power < 52 { 1 << power } else { (power - 51) * (1 << 52) }
+}
+
+// The floats from this power of two to the next are 2^step smallest floats apart.
+spec fn step_of(power: Power) -> Int { max(power - 52, 0) }
+
+// The highest power of two that's below a float.
+spec fn power_below(bits: Bits) -> Power {
+  if bits <= 1 << 52 { max((bits - 1).bit_width() - 1, 0) } else { (bits - 1) / (1 << 52) + 51 }
+}
+
+proof fn is_between_starts(bits: Bits) {
+  require bits > 1
+
+  spec power = power_below(bits)
+  claim power < 2098 and start_of(power) < bits <= start_of(power) + (1 << min(power, 52))
+}
+
+proof fn exact_in_power(bits: Bits, power: Power) {
+  require start_of(power) <= bits <= start_of(power) + (1 << min(power, 52))
+  claim exact(bits) == (1 << power) + (bits - start_of(power)) * (1 << step_of(power))
+
+  shift_of_sum(min(power, 52), step_of(power))
+  if power >= 52 and bits > start_of(power) { exact_is_linear(bits, power - 51) }
+}
+
+proof fn is_in_its_power(bits: Bits) {
+  require bits > 1
+
+  spec power = power_below(bits)
+  claim 1 << power < exact(bits) <= 2 << power
+
+  is_between_starts(bits)
+  exact_in_power(bits, power)
+  shift_of_sum(min(power, 52), step_of(power))
+}
+
+proof fn power_is_found(bits: Bits, power: Power) {
+  require 1 << power < exact(bits) <= 2 << power
+  claim bits > 1 and power == power_below(bits)
+
+  prove bits > 1
+
+  is_in_its_power(bits)
+  powers_are_in_order(power, power_below(bits))
+  powers_are_in_order(power_below(bits), power)
+}
+
+proof fn powers_are_in_order(a: Power, b: Power) {
+  claim if a < b { 2 << a <= 1 << b }
+
+  if a < b { shift_of_sum(a + 1, b - a - 1) }
+}
+
+// The same facts as `buckets_are_equal`, in bit patterns.
+proof fn bucket_in_bits(bits: Bits, power: Power, precision: Precision) {
+  require bits > 1, power == power_below(bits)
+
+  spec start = start_of(power)
+  spec low = lower_edge(bits, precision)
+  spec high = upper_edge(bits, precision)
+  spec shift = shift_above(bits - 1, precision)
+  claim shift == max(min(power, 52) - precision, 0)
+  claim start <= low < bits <= high <= start + (1 << min(power, 52))
+  claim high - low == 1 << shift
+  claim (low - start) % (1 << shift) == 0
+
+  is_between_starts(bits)
+  edges_surround(bits, precision)
+  bucket_is_narrow(bits, precision)
+  prove shift == max(min(power, 52) - precision, 0)
+  start_is_aligned(power, shift)
+  run_is_aligned(bits - 1, start, shift)
+  run_is_aligned(bits - 1, start + (1 << min(power, 52)), shift)
+}
+
+proof fn start_is_aligned(power: Power, shift: Precision) {
+  require shift <= power < 2098
+
+  spec mask = (1 << shift) - 1
+  claim (start_of(power) & mask) == 0 and ((start_of(power) + (1 << min(power, 52))) & mask) == 0
+}
+
+// An aligned run of patterns is wholly on one side of any aligned pattern.
+proof fn run_is_aligned(bits: Bits, aligned: Bits, shift: Precision) {
+  spec mask = (1 << shift) - 1
+
+  require (aligned & mask) == 0
+
+  claim if aligned <= bits {
+    aligned <= (bits & ~mask) and ((bits & ~mask) - aligned) % (1 << shift) == 0
+  } else {
+    (bits | mask) < aligned
+  }
+}
