@@ -289,6 +289,20 @@ fn Histogram.count_through(self, limit: Bits) -> Count {
 
 // Returns the buckets that have samples, lowest first.
 pub fn Histogram.buckets(self) -> List<Bucket> {
+  claim result.size == @counts.size
+  claim result.sum(bucket => bucket.count) == @total
+  claim every bucket in result {
+    any edge, _ in @counts { @describes(bucket, edge) }
+  }
+
+  claim every edge, _ in @counts {
+    any bucket in result { @describes(bucket, edge) }
+  }
+
+  claim every j in 0..result.size {
+    every i in 0..j { result[i].high < result[j].high }
+  }
+
   @sorted_counts().map(entry => Bucket {
     low: grid.value_of(grid.lower_edge(entry.key, @precision)),
     high: grid.value_of(entry.key),
@@ -306,6 +320,14 @@ fn Histogram.sorted_counts(self) -> List<MapEntry<Bits, Count>> {
   var entries = @counts.entry_list()
   entries.sort_by_int(entry => entry.key)
   entries
+}
+
+// Whether this is the bucket that ends at `edge`.
+internal spec fn Histogram.describes(self, bucket: Bucket, edge: Bits) -> Bool {
+  identical(bucket.low, grid.value_of(grid.lower_edge(edge, @precision)))
+    and identical(bucket.high, grid.value_of(edge))
+    and identical(bucket.midpoint, grid.value_of(grid.midpoint(edge, @precision)))
+    and bucket.count == @count_in(edge)
 }
 
 // The number of samples in the buckets that end at or below `limit`.

@@ -1,7 +1,7 @@
 // The package's rules, as laws about its real calls. This file is only here for its proofs, and the
 // package's users can't import it.
 import ./grid { Bits, Precision }
-import ./histogram { Histogram }
+import ./histogram { Bucket, Histogram }
 import ./ranks
 
 pub type Sample = F64 where 0.0 <= it <= F64.max_value()
@@ -197,6 +197,74 @@ proof fn count_is_of_samples(h: Histogram, samples: [Sample], edge: Bits) {
   if edge > 0 and grid.is_edge(edge, h.precision) {
     histogram.flat_inside_bucket(h, edge, edge - 1)
   }
+}
+
+// Whether a sample is between a bucket's edges, as a user reads them.
+pub spec fn is_in(sample: F64, bucket: Bucket) -> Bool {
+  bucket.low < sample <= bucket.high or (sample == 0.0 and bucket.high == 0.0)
+}
+
+// Each bucket that's listed has samples, and counts just those between its edges. Its midpoint is
+// within the error of each of them, and the cumulative count is exact at both of its edges.
+pub proof fn listed_buckets_are_true(h: Histogram, error: F64, samples: [Sample], bucket: Bucket) {
+  require holds(h, samples), grid.precision_for(error) == h.precision
+  require any listed in h.buckets() { identical(listed, bucket) }
+  claim 0 < bucket.count == samples.count(sample => is_in(sample, bucket))
+  claim every sample in samples {
+    if is_in(sample, bucket) { grid.is_within(bucket.midpoint, sample, error) }
+  }
+
+  claim is_exact_at(h, samples, bucket.low) and is_exact_at(h, samples, bucket.high)
+
+  spec edge = grid.bits_of(bucket.high) else 0
+  prove h.describes(bucket, edge) and grid.is_edge(edge, h.precision) and bucket.count > 0
+  count_is_of_samples(h, samples, edge)
+  grid.edges_surround(edge, h.precision)
+  grid.lower_edge_is_edge(edge, h.precision)
+  counts_are_bracketed(h, samples, bucket.low)
+  counts_are_bracketed(h, samples, bucket.high)
+  prove every sample in samples {
+    if is_in(sample, bucket) { grid.is_within(bucket.midpoint, sample, error) }
+  } by {
+    if is_in(sample, bucket) {
+      spec truth = grid.bits_of(sample) else 0
+      if edge > 0 { grid.same_bucket(edge, truth, h.precision) }
+      grid.midpoint_is_within_error(truth, h.precision)
+      grid.precision_keeps_to_error(bucket.midpoint, sample, error, h.precision)
+    }
+  }
+}
+
+pub spec fn is_exact_at(h: Histogram, samples: [Sample], limit: F64) -> Bool {
+  h.count_at_most(limit) returns bracket and bracket.low == at_most(samples, limit) == bracket.high
+}
+
+// Every sample is in a bucket that's listed.
+pub proof fn no_sample_is_left_out(h: Histogram, samples: [Sample], sample: Sample) {
+  require holds(h, samples), samples.has(sample)
+  claim any bucket in h.buckets() { is_in(sample, bucket) }
+
+  spec bits = grid.bits_of(sample) else 0
+  spec edge = grid.upper_edge(bits, h.precision)
+  grid.edges_surround(bits, h.precision)
+  grid.buckets_nest(bits, h.precision, h.precision)
+  if bits > 0 { grid.same_bucket(bits, edge, h.precision) }
+  count_is_of_samples(h, samples, edge)
+  prove h.count_in(edge) > 0
+  prove any bucket in h.buckets() { h.describes(bucket, edge) }
+}
+
+// The buckets are listed lowest first, and don't overlap.
+pub proof fn listed_buckets_are_apart(h: Histogram, i: Int, j: Int) {
+  require 0 <= i < j < h.buckets().size
+  claim h.buckets()[i].high <= h.buckets()[j].low < h.buckets()[j].high
+
+  spec earlier = grid.bits_of(h.buckets()[i].high) else 0
+  spec later = grid.bits_of(h.buckets()[j].high) else 0
+  prove h.describes(h.buckets()[i], earlier) and grid.is_edge(earlier, h.precision)
+  prove h.describes(h.buckets()[j], later) and grid.is_edge(later, h.precision)
+  grid.edges_surround(later, h.precision)
+  if grid.lower_edge(later, h.precision) < earlier { grid.same_bucket(later, earlier, h.precision) }
 }
 
 // Merging gives the histogram of both lists of samples.
