@@ -115,3 +115,8 @@ pub type Power = Int where 0 <= it <= 2098
 pub spec fn equal_width(power: Power, precision: Precision) -> Int {
   1 << max(power - precision, 0)
 }
+
+// Whether a float is zero, or is from one power of two up to another.
+pub spec fn is_in_range(bits: Bits, lowest: Power, highest: Power) -> Bool {
+  bits == 0 or 1 << lowest <= exact(bits) <= 1 << highest
+}

@@ -90,6 +90,7 @@ pub fn Histogram.record(edit self, value: F64, times: Count = 1) fails Refusal {
   claim succeeds == (0.0 <= value <= F64.max_value() and old @total + times <= Int.max_value())
   claim if fails { identical(self, old self) }
   claim @precision == old @precision
+  claim @stored() <= (old self).stored() + 1
   claim if succeeds {
     every edge: Bits {
       if grid.is_edge(edge, @precision) {
@@ -289,7 +290,7 @@ fn Histogram.count_through(self, limit: Bits) -> Count {
 
 // Returns the buckets that have samples, lowest first.
 pub fn Histogram.buckets(self) -> List<Bucket> {
-  claim result.size == @counts.size
+  claim result.size == @stored()
   claim result.sum(bucket => bucket.count) == @total
   claim every bucket in result {
     any edge, _ in @counts { @describes(bucket, edge) }
@@ -321,6 +322,9 @@ fn Histogram.sorted_counts(self) -> List<MapEntry<Bits, Count>> {
   entries.sort_by_int(entry => entry.key)
   entries
 }
+
+// The number of buckets that take up memory.
+internal spec fn Histogram.stored(self) -> Int { @counts.size }
 
 // Whether this is the bucket that ends at `edge`.
 internal spec fn Histogram.describes(self, bucket: Bucket, edge: Bits) -> Bool {

@@ -1,6 +1,6 @@
 // The package's rules, as laws about its real calls. This file is only here for its proofs, and the
 // package's users can't import it.
-import ./grid { Bits, Precision }
+import ./grid { Bits, Power, Precision }
 import ./histogram { Bucket, Histogram }
 import ./ranks
 
@@ -265,6 +265,37 @@ pub proof fn listed_buckets_are_apart(h: Histogram, i: Int, j: Int) {
   prove h.describes(h.buckets()[j], later) and grid.is_edge(later, h.precision)
   grid.edges_surround(later, h.precision)
   if grid.lower_edge(later, h.precision) < earlier { grid.same_bucket(later, earlier, h.precision) }
+}
+
+// The range and the precision limit the buckets that are stored, however many samples there are.
+// The extra two are for zero, and for a sample that's exactly the lowest power.
+pub proof fn memory_is_limited(h: Histogram, samples: [Sample], lowest: Power, highest: Power) {
+  require holds(h, samples), lowest <= highest
+  require every sample in samples {
+    grid.bits_of(sample) is some(bits) and grid.is_in_range(bits, lowest, highest)
+  }
+
+  claim h.stored() <= (highest - lowest) * (1 << h.precision) + 2
+  claim h.stored() <= samples.size
+
+  total_is_size(h, samples)
+  histogram.stored_have_samples(h)
+  prove every edge: Bits {
+    h.count_in(edge) == 0 or grid.is_in_range(edge, lowest, highest)
+  } by {
+    if edge > 0 and h.count_in(edge) > 0 {
+      count_is_of_samples(h, samples, edge)
+      spec low = grid.value_of(grid.lower_edge(edge, h.precision))
+      prove any sample in samples { low < sample <= grid.value_of(edge) }
+      if samples.first_where(sample => low < sample <= grid.value_of(edge)) is some(inside) {
+        spec bits = grid.bits_of(inside) else 0
+        grid.same_bucket(edge, bits, h.precision)
+        grid.bucket_stays_in_range(bits, h.precision, lowest, highest)
+      }
+    }
+  }
+
+  histogram.stored_are_limited(h, lowest, highest)
 }
 
 // Merging gives the histogram of both lists of samples.

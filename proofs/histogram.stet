@@ -44,3 +44,16 @@ internal proof fn same_counts_are_equal(a: Histogram, b: Histogram) {
   require every edge: Bits { a.count_in(edge) == b.count_in(edge) }
   claim a == b
 }
+
+internal proof fn stored_are_limited(h: Histogram, lowest: grid.Power, highest: grid.Power) {
+  require lowest <= highest
+  require every edge: Bits {
+    h.count_in(edge) == 0 or grid.is_in_range(edge, lowest, highest)
+  }
+
+  claim h.stored() <= (highest - lowest) * (1 << h.precision) + 2
+
+  grid.edges_are_limited(h.counts.keys(), h.precision, lowest, highest)
+}
+
+internal proof fn stored_have_samples(h: Histogram) { claim h.stored() <= h.total }

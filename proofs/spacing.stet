@@ -56,7 +56,7 @@ proof fn no_multiple_between(times: Int, width: Int, number: Int) {
 
 proof fn multiple_divides(times: Int, width: Int) {
   require times >= 0, width > 0
-  claim (times * width) % width == 0
+  claim (times * width) % width == 0 and (times * width) / width == times
 }
 
 // Every float above the smallest is in one of those powers of two, and the smallest has a bucket to
@@ -169,4 +169,120 @@ proof fn run_is_aligned(bits: Bits, aligned: Bits, shift: Precision) {
   } else {
     (bits | mask) < aligned
   }
+}
+
+// A range that ends at powers of two has the whole bucket of each float in it.
+pub proof fn bucket_stays_in_range(
+  bits: Bits,
+  precision: Precision,
+  lowest: Power,
+  highest: Power,
+) {
+  require is_in_range(bits, lowest, highest)
+  claim is_in_range(upper_edge(bits, precision), lowest, highest)
+
+  powers_cover_the_floats(bits, precision)
+  if bits > 1 {
+    buckets_are_equal(bits, power_below(bits), precision)
+    powers_are_in_order(power_below(bits), highest)
+    powers_are_in_order(highest, power_below(bits))
+  }
+}
+
+// A range has only so many edges: those that split its powers of two, its lowest power, and zero.
+pub proof fn edges_are_limited(edges: [Bits], precision: Precision, lowest: Power, highest: Power) {
+  require lowest <= highest, edges.all_distinct(edge => edge)
+  require every edge in edges {
+    is_edge(edge, precision) and is_in_range(edge, lowest, highest)
+  }
+
+  claim edges.size <= (highest - lowest) * (1 << precision) + 2
+
+  spec first = lowest * (1 << precision)
+  spec last = highest * (1 << precision)
+  prove first <= last
+  prove every edge in edges { edge == 0 or first <= number_of(edge, precision) <= last } by {
+    if edge > 0 { number_is_in_range(edge, precision, lowest, highest) }
+  }
+
+  prove every j in 0..edges.size {
+    every i in 0..j {
+      edges[i] == 0
+        or edges[j] == 0
+        or number_of(edges[i], precision) != number_of(edges[j], precision)
+    }
+  } by {
+    if edges[i] > 0 and edges[j] > 0 { numbers_differ(edges[i], edges[j], precision) }
+  }
+
+  pigeonhole_in_range(
+    edges,
+    edge => if edge == 0 { first - 1 } else { number_of(edge, precision) },
+    first - 1,
+    last + 1,
+  )
+}
+
+// Numbers the edges above zero, so that each power of two is 2^precision on from the one before.
+spec fn number_of(edge: Bits, precision: Precision) -> Int {
+  opaque
+
+  if edge <= 1 { return 0 }
+  power = power_below(edge)
+  (power + 1) * (1 << precision) - buckets_left(edge, power, precision)
+}
+
+// The number of buckets from an edge up to the next power of two.
+spec fn buckets_left(edge: Bits, power: Power, precision: Precision) -> Int {
+  ((2 << power) - exact(edge)) / equal_width(power, precision)
+}
+
+proof fn buckets_left_are_whole(edge: Bits, precision: Precision) {
+  require edge > 1, is_edge(edge, precision)
+
+  spec power = power_below(edge)
+  spec left = buckets_left(edge, power, precision)
+  claim 1 << power < exact(edge) <= 2 << power
+  claim exact(edge) == (2 << power) - left * equal_width(power, precision)
+  claim 0 <= left < 1 << precision
+
+  spec width = equal_width(power, precision)
+  spec count = 1 << min(power, precision)
+  is_in_its_power(edge)
+  buckets_are_equal(edge, power, precision)
+  shift_of_sum(min(power, precision), max(power - precision, 0))
+  prove 1 << power == count * width
+  spec below = exact(edge) / width
+  prove exact(edge) == below * width
+  prove (2 << power) - exact(edge) == (2 * count - below) * width
+  multiple_divides(2 * count - below, width)
+  prove left == 2 * count - below
+  prove count < below
+  prove count <= 1 << precision
+}
+
+proof fn number_is_in_range(edge: Bits, precision: Precision, lowest: Power, highest: Power) {
+  require edge > 0, is_edge(edge, precision), is_in_range(edge, lowest, highest)
+  claim lowest * (1 << precision) <= number_of(edge, precision) <= highest * (1 << precision)
+
+  if edge > 1 {
+    spec power = power_below(edge)
+    buckets_left_are_whole(edge, precision)
+    powers_are_in_order(highest, power)
+    powers_are_in_order(power + 1, lowest)
+    prove lowest <= power + 1 <= highest
+    prove lowest <= power or buckets_left(edge, power, precision) == 0
+  } else {
+    powers_are_in_order(0, lowest)
+    prove lowest == 0
+  }
+}
+
+proof fn numbers_differ(a: Bits, b: Bits, precision: Precision) {
+  require a > 0, b > 0, a != b, is_edge(a, precision), is_edge(b, precision)
+  claim number_of(a, precision) != number_of(b, precision)
+
+  if a > 1 { buckets_left_are_whole(a, precision) }
+  if b > 1 { buckets_left_are_whole(b, precision) }
+  exact_grows(min(a, b), max(a, b))
 }

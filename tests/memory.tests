@@ -1,0 +1,56 @@
+// proved.stet limits the number of buckets. These show that its limit is reached, and that nothing
+// else in a histogram grows with the samples.
+import bytes
+import histogram { Histogram }
+import ./samples { Accuracy, Sample, histogram_of, values_of }
+
+fn memory_of(recorded: Histogram) -> Int {
+  bytes.memory_size(recorded) else panic("a histogram holds only numbers")
+}
+
+// Records zero, 2^lowest, and evenly spaced samples in each of the three powers of two above that.
+fn filled(error: F64, lowest: Int, per_power: Int) -> Histogram {
+  var recorded = histogram_of([0.0, F64(1).ldexp(lowest)], error)
+  for exponent in lowest..lowest + 3 {
+    for step in 1..=per_power {
+      recorded.record((1.0 + F64(step) / F64(per_power)).ldexp(exponent))
+    }
+  }
+
+  recorded
+}
+
+test "a full range has just the buckets that the limit allows, and more samples add no memory" {
+  precision = each(0..=9)
+  lowest = each(-1060, -1024, -1, 40, 1020)
+  error = F64(0.5).ldexp(-precision)
+  few = filled(error, lowest, 1 << precision)
+  many = filled(error, lowest, 16 << precision)
+  expect few.buckets().size == 3 * (1 << precision) + 2
+  expect many.buckets().size == few.buckets().size
+  expect memory_of(many) == memory_of(few) > memory_of(Histogram.new(error))
+}
+
+test "recording or merging the same samples again adds no memory" (
+  samples: List<Sample>,
+  accuracy: Accuracy,
+) {
+  values = values_of(samples)
+  once = histogram_of(values, accuracy.error())
+  var again = copy once
+  for value in values { again.record(value, times: 1000) }
+  again.merge(once)
+  expect memory_of(again) == memory_of(once)
+}
+
+test "a window that moves on keeps nothing of the samples that it has left behind" {
+  first = histogram_of([1.0, 1.25, 1.5], 0.01)
+  var window = copy first
+  for exponent in 1..=1000 {
+    earlier = window
+    window.merge(histogram_of([1.0, 1.25, 1.5].map(value => value.ldexp(exponent)), 0.01))
+    window.subtract(earlier)
+  }
+
+  expect memory_of(window) == memory_of(first)
+}
