@@ -22,6 +22,8 @@ pub type Histogram {
   pub readonly total: Count,
 }
   claim every edge, count in @counts { count > 0 and grid.is_edge(edge, @precision) }
+  // Infinity is an edge but never a sample, so it can't have a bucket to itself.
+  claim @precision < 52 or not @counts.has(grid.infinity)
   claim @total == @counts.entry_list().sum(entry => entry.value)
 
 pub Histogram is Equal
@@ -292,6 +294,11 @@ fn Histogram.count_through(self, limit: Bits) -> Count {
 pub fn Histogram.buckets(self) -> List<Bucket> {
   claim result.size == @stored()
   claim result.sum(bucket => bucket.count) == @total
+  claim every limit: Bits {
+    result.sum(bucket => if bucket.high <= grid.value_of(limit) { bucket.count } else { 0 })
+      == @through(limit)
+  }
+
   claim every bucket in result {
     any edge, _ in @counts { @describes(bucket, edge) }
   }

@@ -385,3 +385,12 @@ pub fn coarsening_matches_recording(samples: [Sample], narrow: F64, wide: F64) -
   proof samples_decide(coarse, samples, direct, samples)
   coarse == direct
 }
+
+// Any histogram reads back from the form in which it's written.
+pub proof fn written_form_reads_back(h: Histogram) {
+  claim Histogram.from_stand_in(h.stand_in()) == h
+
+  if Histogram.from_stand_in(h.stand_in()) is some(received) {
+    histogram.same_cumulative_counts_are_equal(received, h)
+  }
+}

@@ -128,6 +128,19 @@ pub proof fn midpoint_is_finite(bits: Bits, precision: Precision) {
   claim midpoint(bits, precision) < infinity
 }
 
+pub proof fn midpoint_is_in_bucket(bits: Bits, precision: Precision) {
+  spec middle = midpoint(bits, precision)
+  claim upper_edge(middle, precision) == upper_edge(bits, precision)
+  claim midpoint(middle, precision) == middle
+  claim middle < infinity or (bits == infinity and precision == 52)
+
+  edges_surround(bits, precision)
+  if bits > 0 {
+    bucket_is_narrow(bits, precision)
+    same_bucket(bits, middle, precision)
+  }
+}
+
 pub proof fn infinity_is_edge(precision: Precision) { claim is_edge(infinity, precision) }
 
 pub proof fn coarse_edge_is_fine(bits: Bits, fine: Precision, coarse: Precision) {
