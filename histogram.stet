@@ -5,7 +5,7 @@ pub module
 
 part sending, proofs/histogram
 
-must only panic explicitly
+must not panic
 
 import bytes { Bytes }
 import json { Json }

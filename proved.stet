@@ -368,6 +368,21 @@ pub fn subtract_snapshot(
   }
 }
 
+// A coarsened histogram holds the same samples, whatever calls made the finer one.
+pub proof fn coarsening_keeps_the_samples(fine: Histogram, samples: [Sample], error: F64) {
+  require holds(fine, samples)
+  claim if fine.coarsened(error) returns coarse { holds(coarse, samples) }
+
+  spec precision = grid.precision_for(error) else 0
+  prove every edge: Bits {
+    if precision <= fine.precision and grid.is_edge(edge, precision) {
+      grid.is_edge(edge, fine.precision)
+    }
+  } by {
+    if precision <= fine.precision { grid.coarse_edge_is_fine(edge, fine.precision, precision) }
+  }
+}
+
 // Coarsening to any wider error gives just what recording with that error does.
 pub fn coarsening_matches_recording(samples: [Sample], narrow: F64, wide: F64) -> Bool {
   proved require 0.0 <= narrow <= wide < 1.0
@@ -375,12 +390,7 @@ pub fn coarsening_matches_recording(samples: [Sample], narrow: F64, wide: F64) -
 
   fine = record_all(samples, narrow)
   coarse = fine.coarsened(wide)
-  prove every edge: Bits {
-    if grid.is_edge(edge, coarse.precision) { grid.is_edge(edge, fine.precision) }
-  } by {
-    grid.coarse_edge_is_fine(edge, fine.precision, coarse.precision)
-  }
-
+  proof coarsening_keeps_the_samples(fine, samples, wide)
   direct = record_all(samples, wide)
   proof samples_decide(coarse, samples, direct, samples)
   coarse == direct
