@@ -75,3 +75,27 @@ test "a refusal's message has the value that was refused" {
   expect "{Refusal.invalid_sample(-2.5)}"
     == "a sample has to be finite and not negative, but got -2.5"
 }
+
+test "each other refusal has its own message" {
+  expect "{Refusal.invalid_relative_error(5.0)}"
+    == "a relative error has to be at least 0 and less than 1, but got 5"
+  expect "{Refusal.invalid_percent(100.5)}" == "a percent has to be from 0 to 100, but got 100.5"
+  expect "{Refusal.invalid_limit}" == "the limit of a cumulative count can't be NaN"
+  expect "{Refusal.too_many_samples}"
+    == "a histogram can't count more than 9223372036854775807 samples"
+  expect "{Refusal.different_precisions}"
+    == "the histograms have different precisions, so coarsen the finer one first"
+  expect "{Refusal.negative_count}"
+    == "the subtraction would take more samples from a bucket than it has"
+  expect "{Refusal.finer_precision}"
+    == "a histogram can't be coarsened to a smaller error than it has"
+}
+
+// The laws and most of the tests compare with `==`, so they'd say little if it overlooked
+// something.
+test "histograms are unequal if their precisions, buckets or counts differ" {
+  expect Histogram.new(0.25) != Histogram.new(0.5)
+  expect histogram_of([1.0], 0.01) != histogram_of([2.0], 0.01)
+  expect histogram_of([0.0], 0.01) != histogram_of([5e-324], 0.01)
+  expect histogram_of([1.0, 1.0, 2.0], 0.01) != histogram_of([1.0, 2.0, 2.0], 0.01)
+}
