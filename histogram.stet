@@ -253,11 +253,6 @@ pub fn Histogram.value_at_rank(self, rank: Int) -> F64? {
     invariant seen == entries[..at].sum(each => each.value) and seen < rank
 
     proof sums_around(entries, at)
-    proof permutation_sum(entries, @counts.entry_list(), each => if each.key <= entry.key {
-      each.value
-    } else {
-      0
-    })
 
     seen += entry.value
     if seen >= rank { return grid.value_of(grid.midpoint(entry.key, @precision)) }

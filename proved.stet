@@ -97,7 +97,6 @@ pub proof fn percentiles_are_within_error(
     and grid.is_within(value, sorted[rank - 1], error)
 
   total_is_size(h, samples)
-  ranks.nearest_rank_is_found(rank, percent, samples.size)
   ranks_are_within_error(h, samples, sorted, rank)
   if h.value_at_rank(rank) is some(value) {
     grid.precision_keeps_to_error(value, sorted[rank - 1], error, h.precision)
@@ -251,7 +250,6 @@ pub proof fn no_sample_is_left_out(h: Histogram, samples: [Sample], sample: Samp
   if bits > 0 { grid.same_bucket(bits, edge, h.precision) }
   count_is_of_samples(h, samples, edge)
   prove h.count_in(edge) > 0
-  prove any bucket in h.buckets() { h.describes(bucket, edge) }
 }
 
 // The buckets are listed lowest first, and don't overlap.
@@ -261,8 +259,6 @@ pub proof fn listed_buckets_are_apart(h: Histogram, i: Int, j: Int) {
 
   spec earlier = grid.bits_of(h.buckets()[i].high) else 0
   spec later = grid.bits_of(h.buckets()[j].high) else 0
-  prove h.describes(h.buckets()[i], earlier) and grid.is_edge(earlier, h.precision)
-  prove h.describes(h.buckets()[j], later) and grid.is_edge(later, h.precision)
   grid.edges_surround(later, h.precision)
   if grid.lower_edge(later, h.precision) < earlier { grid.same_bucket(later, earlier, h.precision) }
 }
@@ -279,7 +275,6 @@ pub proof fn memory_is_limited(h: Histogram, samples: [Sample], lowest: Power, h
   claim h.stored() <= samples.size
 
   total_is_size(h, samples)
-  histogram.stored_have_samples(h)
   prove every edge: Bits {
     h.count_in(edge) == 0 or grid.is_in_range(edge, lowest, highest)
   } by {
@@ -356,7 +351,6 @@ pub fn subtract_snapshot(
 
   prove every edge: Bits { snapshot.count_in(edge) <= h.count_in(edge) } by {
     count_is_of_samples(snapshot, earlier, edge)
-    prove in_bucket(since, edge, h.precision) >= 0
   }
 
   spec before = h

@@ -35,7 +35,6 @@ fn divide_rounding_up(number: i128, places: Int) -> i128 {
 
   var quotient = number
   for done in 0..places {
-    invariant 0 <= quotient <= number
     invariant (quotient - 1) * pow10(done) < number <= quotient * pow10(done)
 
     quotient = (quotient + 9) / 10
@@ -59,10 +58,4 @@ pub spec fn is_nearest_rank(rank: Int, percent: F64, total: Int) -> Bool {
 pub spec fn covers(count: Int, total: Int, percent: F64) -> Bool {
   (digits, exponent) = percent.decimal_digits() else return false
   count * 100 * pow10(-exponent) >= total * digits * pow10(exponent)
-}
-
-// A percent has only one nearest rank.
-pub proof fn nearest_rank_is_found(rank: Int, percent: F64, total: Int) {
-  require total >= 0, is_percent(percent), is_nearest_rank(rank, percent, total)
-  claim of_percent(percent, total) == rank
 }

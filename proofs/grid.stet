@@ -134,11 +134,7 @@ pub proof fn midpoint_is_in_bucket(bits: Bits, precision: Precision) {
   claim midpoint(middle, precision) == middle
   claim middle < infinity or (bits == infinity and precision == 52)
 
-  edges_surround(bits, precision)
-  if bits > 0 {
-    bucket_is_narrow(bits, precision)
-    same_bucket(bits, middle, precision)
-  }
+  if bits > 0 { same_bucket(bits, middle, precision) }
 }
 
 pub proof fn infinity_is_edge(precision: Precision) { claim is_edge(infinity, precision) }
@@ -155,7 +151,6 @@ pub proof fn exact_agrees_with_floats(a: Bits, b: Bits) {
   claim (value_of(a) < value_of(b)) == (exact(a) < exact(b))
 
   if a < b { exact_grows(a, b) }
-  if b < a { exact_grows(b, a) }
 }
 
 proof fn exact_grows(a: Bits, b: Bits) {
@@ -164,12 +159,7 @@ proof fn exact_grows(a: Bits, b: Bits) {
 
   spec low = a / (1 << 52)
   spec high = b / (1 << 52)
-  if 0 < low < high {
-    shift_of_sum(low, high - 1 - low)
-    prove (1 << low) <= (1 << (high - 1))
-    prove exact(a) < (1 << 52) * (1 << low)
-    prove (1 << 52) * (1 << (high - 1)) <= exact(b)
-  }
+  if 0 < low < high { prove exact(a) < (1 << 52) * (1 << low) }
 }
 
 proof fn relative_errors_are_exact() {
@@ -191,7 +181,6 @@ pub proof fn precision_keeps_to_error(estimate: F64, truth: F64, error: F64, pre
     spec allowed = bits_of(error) else 0
     relative_errors_are_exact()
     prove kept <= allowed
-    if kept < allowed { exact_grows(kept, allowed) }
-    prove exact(kept) * (2 << precision) == exact(one) by { cases precision }
+    prove exact(kept) * (2 << precision) == exact(one)
   }
 }

@@ -56,8 +56,6 @@ internal proof fn stored_are_limited(h: Histogram, lowest: grid.Power, highest: 
   grid.edges_are_limited(h.counts.keys(), h.precision, lowest, highest)
 }
 
-internal proof fn stored_have_samples(h: Histogram) { claim h.stored() <= h.total }
-
 // A bucket's midpoint is in that bucket, so it compares with each edge as the bucket does.
 proof fn listed_midpoint(h: Histogram, bucket: Bucket) {
   require any edge, _ in h.counts { h.describes(bucket, edge) }
@@ -69,7 +67,6 @@ proof fn listed_midpoint(h: Histogram, bucket: Bucket) {
   }
 
   spec high = grid.bits_of(bucket.high) else 0
-  prove h.counts.has(high) and h.describes(bucket, high)
   spec middle = grid.midpoint(high, h.precision)
   grid.midpoint_is_in_bucket(high, h.precision)
   grid.edges_compare_alike(middle, h.precision)
@@ -85,12 +82,10 @@ internal proof fn same_cumulative_counts_are_equal(a: Histogram, b: Histogram) {
   claim a == b
 
   grid.infinity_is_edge(a.precision)
-  prove a.through(grid.infinity) == a.total and b.through(grid.infinity) == b.total
   prove every edge: Bits { a.count_in(edge) == b.count_in(edge) } by {
     count_is_step(a, edge)
     count_is_step(b, edge)
     if edge > 0 and grid.is_edge(edge, a.precision) {
-      grid.edges_surround(edge, a.precision)
       grid.lower_edge_is_edge(edge, a.precision)
       flat_inside_bucket(a, edge, edge - 1)
       flat_inside_bucket(b, edge, edge - 1)

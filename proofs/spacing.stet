@@ -16,7 +16,6 @@ pub proof fn buckets_are_equal(bits: Bits, power: Power, precision: Precision) {
   claim 1 << power <= low < exact(bits) <= high <= 2 << power
   claim high - low == width
   claim low % width == 0
-  claim is_edge(bits, precision) == (exact(bits) % width == 0)
   claim if upper_edge(bits, precision) - lower_edge(bits, precision) == 1 {
     middle == high
   } else {
@@ -38,20 +37,27 @@ pub proof fn buckets_are_equal(bits: Bits, power: Power, precision: Precision) {
   shift_of_sum(min(power, 52) - shift, shift)
   spec before = (lower_edge(bits, precision) - start) / (1 << shift)
   prove lower_edge(bits, precision) - start == before * (1 << shift)
+
+  // The power of two is a whole number of buckets, and so is the way from it to the lower edge.
   prove low == ((1 << (min(power, 52) - shift)) + before) * width
   multiple_divides((1 << (min(power, 52) - shift)) + before, width)
-  multiple_divides((1 << (min(power, 52) - shift)) + before + 1, width)
-  exact_agrees_with_floats(bits, upper_edge(bits, precision))
-  if exact(bits) < high {
-    no_multiple_between((1 << (min(power, 52) - shift)) + before, width, exact(bits))
-  }
 }
 
-proof fn no_multiple_between(times: Int, width: Int, number: Int) {
-  require times >= 0, width > 0, times * width < number < (times + 1) * width
-  claim number % width != 0
+// So the edges are just the multiples of that width.
+pub proof fn edges_are_multiples(bits: Bits, power: Power, precision: Precision) {
+  require 1 << power < exact(bits) <= 2 << power
 
-  prove number / width == times
+  spec width = equal_width(power, precision)
+  claim is_edge(bits, precision) == (exact(bits) % width == 0)
+
+  buckets_are_equal(bits, power, precision)
+  exact_agrees_with_floats(bits, upper_edge(bits, precision))
+  next_multiple(exact(lower_edge(bits, precision)), width, exact(bits))
+}
+
+proof fn next_multiple(low: Int, width: Int, number: Int) {
+  require low >= 0, width > 0, low % width == 0, low < number <= low + width
+  claim (number % width == 0) == (number == low + width)
 }
 
 proof fn multiple_divides(times: Int, width: Int) {
@@ -86,19 +92,11 @@ spec fn power_below(bits: Bits) -> Power {
   if bits <= 1 << 52 { max((bits - 1).bit_width() - 1, 0) } else { (bits - 1) / (1 << 52) + 51 }
 }
 
-proof fn is_between_starts(bits: Bits) {
-  require bits > 1
-
-  spec power = power_below(bits)
-  claim power < 2098 and start_of(power) < bits <= start_of(power) + (1 << min(power, 52))
-}
-
 proof fn exact_in_power(bits: Bits, power: Power) {
   require start_of(power) <= bits <= start_of(power) + (1 << min(power, 52))
   claim exact(bits) == (1 << power) + (bits - start_of(power)) * (1 << step_of(power))
 
   shift_of_sum(min(power, 52), step_of(power))
-  if power >= 52 and bits > start_of(power) { exact_is_linear(bits, power - 51) }
 }
 
 proof fn is_in_its_power(bits: Bits) {
@@ -107,26 +105,18 @@ proof fn is_in_its_power(bits: Bits) {
   spec power = power_below(bits)
   claim 1 << power < exact(bits) <= 2 << power
 
-  is_between_starts(bits)
   exact_in_power(bits, power)
-  shift_of_sum(min(power, 52), step_of(power))
 }
 
 proof fn power_is_found(bits: Bits, power: Power) {
   require 1 << power < exact(bits) <= 2 << power
   claim bits > 1 and power == power_below(bits)
 
-  prove bits > 1
-
   is_in_its_power(bits)
-  powers_are_in_order(power, power_below(bits))
-  powers_are_in_order(power_below(bits), power)
 }
 
 proof fn powers_are_in_order(a: Power, b: Power) {
   claim if a < b { 2 << a <= 1 << b }
-
-  if a < b { shift_of_sum(a + 1, b - a - 1) }
 }
 
 // The same facts as `buckets_are_equal`, in bit patterns.
@@ -142,10 +132,7 @@ proof fn bucket_in_bits(bits: Bits, power: Power, precision: Precision) {
   claim high - low == 1 << shift
   claim (low - start) % (1 << shift) == 0
 
-  is_between_starts(bits)
-  edges_surround(bits, precision)
   bucket_is_narrow(bits, precision)
-  prove shift == max(min(power, 52) - precision, 0)
   start_is_aligned(power, shift)
   run_is_aligned(bits - 1, start, shift)
   run_is_aligned(bits - 1, start + (1 << min(power, 52)), shift)
@@ -181,12 +168,7 @@ pub proof fn bucket_stays_in_range(
   require is_in_range(bits, lowest, highest)
   claim is_in_range(upper_edge(bits, precision), lowest, highest)
 
-  powers_cover_the_floats(bits, precision)
-  if bits > 1 {
-    buckets_are_equal(bits, power_below(bits), precision)
-    powers_are_in_order(power_below(bits), highest)
-    powers_are_in_order(highest, power_below(bits))
-  }
+  if bits > 1 { buckets_are_equal(bits, power_below(bits), precision) }
 }
 
 // A range has only so many edges: those that split its powers of two, its lowest power, and zero.
@@ -200,7 +182,6 @@ pub proof fn edges_are_limited(edges: [Bits], precision: Precision, lowest: Powe
 
   spec first = lowest * (1 << precision)
   spec last = highest * (1 << precision)
-  prove first <= last
   prove every edge in edges { edge == 0 or first <= number_of(edge, precision) <= last } by {
     if edge > 0 { number_is_in_range(edge, precision, lowest, highest) }
   }
@@ -215,6 +196,7 @@ pub proof fn edges_are_limited(edges: [Bits], precision: Precision, lowest: Powe
     if edges[i] > 0 and edges[j] > 0 { numbers_differ(edges[i], edges[j], precision) }
   }
 
+  // The edges have different numbers, and zero takes the one before the first.
   pigeonhole_in_range(
     edges,
     edge => if edge == 0 { first - 1 } else { number_of(edge, precision) },
@@ -249,16 +231,13 @@ proof fn buckets_left_are_whole(edge: Bits, precision: Precision) {
   spec width = equal_width(power, precision)
   spec count = 1 << min(power, precision)
   is_in_its_power(edge)
-  buckets_are_equal(edge, power, precision)
+  edges_are_multiples(edge, power, precision)
   shift_of_sum(min(power, precision), max(power - precision, 0))
   prove 1 << power == count * width
   spec below = exact(edge) / width
   prove exact(edge) == below * width
-  prove (2 << power) - exact(edge) == (2 * count - below) * width
   multiple_divides(2 * count - below, width)
   prove left == 2 * count - below
-  prove count < below
-  prove count <= 1 << precision
 }
 
 proof fn number_is_in_range(edge: Bits, precision: Precision, lowest: Power, highest: Power) {
@@ -268,13 +247,10 @@ proof fn number_is_in_range(edge: Bits, precision: Precision, lowest: Power, hig
   if edge > 1 {
     spec power = power_below(edge)
     buckets_left_are_whole(edge, precision)
-    powers_are_in_order(highest, power)
     powers_are_in_order(power + 1, lowest)
-    prove lowest <= power + 1 <= highest
+
+    // The only edge that belongs to a power below the range is the range's lowest.
     prove lowest <= power or buckets_left(edge, power, precision) == 0
-  } else {
-    powers_are_in_order(0, lowest)
-    prove lowest == 0
   }
 }
 
