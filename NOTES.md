@@ -17,5 +17,5 @@
 - Negative zero is recorded as zero.
 - A percent is read as the decimal that it prints as, so percentile 99.9 of 1,000 samples is rank 999, though the float 99.9 is a little more than 99.9.
 - A relative error of 1 or more is refused, since it's probably a percentage.
-- In JSON a histogram is `{"relative_error":0.25,"buckets":[[midpoint,count],…]}`, lowest bucket first. A reader refuses an error or a midpoint that no histogram would write, and adds up a bucket that's listed twice.
+- In JSON a histogram is `{"relative_error":0.25,"buckets":[[midpoint,count],…]}`, lowest bucket first. A reader refuses an error or a midpoint that no histogram would write, and input that's cut short. It takes the buckets in any order, adds up one that's listed twice, and leaves out one whose count is 0.
 - The last bucket's upper edge is infinity, unless the error is 0. A cumulative count takes any limit but NaN, and is exactly 0 below zero.

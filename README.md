@@ -38,7 +38,7 @@ demo/main.stet is a longer example, which combines the latencies of three server
 | `buckets()` | Lists the edges, midpoint and count of each bucket that has samples. |
 | `total`, `zero_count()`, `relative_error()` | The number of samples, the number of zeros, and the error that's kept to. |
 
-A call that's refused fails with a `Refusal`, and changes nothing. That includes one that would take `total` past the largest Int. To send a histogram to another machine, write it with `json.encode` or `bytes.encode`.
+A call that's refused fails with a `Refusal`, and changes nothing. That includes one that would take `total` past the largest Int. To send a histogram to another machine, write it with `json.encode` or `bytes.encode`. Neither has a checksum, so damage that leaves a valid histogram, such as a changed count, isn't noticed.
 
 ## Precision
 Your error is rounded down to a power of two, so 0.01 becomes 1/128, which splits each power of two into 64 equal buckets. A bucket includes its upper edge, and its samples are estimated by its midpoint. Zero is counted apart, and stays exact. An error of 0 keeps every float apart.
@@ -55,15 +55,22 @@ Only the buckets that have samples are stored, in a hash map. So the range and t
 | 0.00001 | 1,303,211 | 130 ns | 20 ms | 60 ms |
 
 ## What's proved
-These hold for every sample, from the smallest subnormal float to the largest finite one, and at every precision. The laws are in proved.stet.
-- The value at each rank is finite, and within the relative error of the sample that sorting puts there. The proof reads each float's bits as IEEE 754 defines them, and uses exact arithmetic.
-- Merging shards of equal precision, in any order, gives exactly the histogram of all their samples.
-- Subtracting a shard undoes merging it, and subtracting an earlier snapshot leaves the samples since. A subtraction is refused just when the precisions differ or a count would be negative.
-- A `record`, `merge` or `subtract` that's refused changes nothing.
-- Coarsening to any wider error gives exactly what recording with that error does.
-- A cumulative count is exact at a bucket's edge. Between edges, its bracket is the true counts at the edges on either side. Zeros are counted exactly.
+These hold for every sample, from the smallest subnormal float to the largest finite one, and at every precision. The laws are in proved.stet, and those about where the edges are in proofs/spacing.stet.
+- **Percentiles.** Every percentile is finite, and within the error that you chose of the sample that sorting puts at its rank. That rank is exactly the one in the table above, for any total. The value at each rank is within the error too.
+- **Merging** shards of equal precision, in any order, gives exactly the histogram of all their samples.
+- **Subtracting** a shard undoes merging it, and subtracting an earlier snapshot leaves the samples since. A subtraction is refused just when the precisions differ or a count would be negative.
+- **Coarsening** to any wider error gives exactly what recording with that error does.
+- **A cumulative count** is exact at a bucket's edge. Between edges, its bracket is the true counts at the edges on either side. Zeros are counted exactly.
+- **The edges** split each power of two into equal buckets, with each midpoint halfway. Where a power of two has no more floats than it would have buckets, each float has its own.
+- **`buckets()`** lists them lowest first, with no overlap, and leaves out no sample. Each has samples, counts just those between its edges, and has a midpoint that's within your error of them all.
+- **Memory.** If your samples are zero or from 2^a to 2^b, and each power of two has n buckets, at most (b − a) × n + 2 buckets are stored. There are never more than there are samples, and one `record` adds at most one.
+- **The written form,** which is the error and a list of midpoints and counts, reads back as the same histogram. A list is accepted just when its error and midpoints are ones that a histogram would write and its total fits in an Int. It may be in any order, and a bucket that's listed twice is added up.
+- **Refusals.** A `record`, `merge` or `subtract` that's refused changes nothing. No call panics, unless memory runs out.
 
-## What's only tested
-- Turning a percent into a rank, which is all that `percentile` adds to `value_at_rank`.
-- What `buckets()` lists, that a power of two's buckets are equal, and that their number is limited by the range and the precision.
-- That a histogram reads back the same from JSON or bytes.
+## Where the proofs stop
+- They read a float's bits as IEEE 754 defines them (`exact` in grid.stet), and use exact arithmetic.
+- They take a percent to be the decimal that the standard library's `decimal_digits` gives for it, and show that it's refused just when it has none from 0 to 100. That this is the decimal you wrote, and so that just the floats from 0 to 100 are accepted, is only tested.
+- They limit the number of buckets, and not bytes. That nothing else in a histogram grows with the samples is only tested, by an estimate that leaves out the hash map's spare room.
+- They end at the written form. Turning it into JSON or bytes and back is only tested, as is refusing input that's cut short or damaged.
+
+Which `Refusal` a call fails with, and its message, are only tested too. tests/model.tests also runs mixes of calls against a sorted list, with buckets that are worked out another way.
