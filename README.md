@@ -65,7 +65,7 @@ These hold for every sample, from the smallest subnormal float to the largest fi
 - **`buckets()`** lists them lowest first, with no overlap, and leaves out no sample. Each has samples, counts just those between its edges, and has a midpoint that's within your error of them all.
 - **Memory.** If your samples are zero or from 2^a to 2^b, and each power of two has n buckets, at most (b − a) × n + 2 buckets are stored. There are never more than there are samples, and one `record` adds at most one.
 - **The written form,** which is the error and a list of midpoints and counts, reads back as the same histogram. A list is accepted just when its error and midpoints are ones that a histogram would write and its total fits in an Int. It may be in any order, and a bucket that's listed twice is added up.
-- **Refusals.** A `record`, `merge` or `subtract` that's refused changes nothing. No call panics, unless memory runs out.
+- **Refusals.** A `record`, `merge` or `subtract` that's refused changes nothing. No call panics, unless memory runs out. A negative `times` never gets that far: it isn't a `Count`, so a guard in your own code panics.
 
 ## Where the proofs stop
 - They read a float's bits as IEEE 754 defines them (`exact` in grid.stet), and use exact arithmetic.
