@@ -8,8 +8,10 @@ fn memory_of(recorded: Histogram) -> Int {
   bytes.memory_size(recorded) else panic("a histogram holds only numbers")
 }
 
+type PerPower = Int where 1 <= it <= 16 << 9
+
 // Records zero, 2^lowest, and evenly spaced samples in each of the three powers of two above that.
-fn filled(error: F64, lowest: Int, per_power: Int) -> Histogram {
+fn filled(error: F64, lowest: Int, per_power: PerPower) -> Histogram {
   var recorded = histogram_of([0.0, F64(1).ldexp(lowest)], error)
   for exponent in lowest..lowest + 3 {
     for step in 1..=per_power {
