@@ -1,7 +1,9 @@
 // proved.stet limits the number of buckets. These show that its limit is reached, and that nothing
 // else in a histogram grows with the samples.
 import bytes
-import histogram { Histogram }
+import histogram { Histogram, Refusal }
+import runtime
+import tasks
 import ./samples { Accuracy, Sample, histogram_of, values_of }
 
 fn memory_of(recorded: Histogram) -> Int {
@@ -55,4 +57,32 @@ test "a window that moves on keeps nothing of the samples that it has left behin
   }
 
   expect memory_of(window) == memory_of(first)
+}
+
+// The bytes that a histogram really takes. `memory_of` leaves out spare room, and this doesn't.
+fn allocated_for(make: concurrent fn() -> Histogram fails Refusal) -> Int {
+  tasks.isolated(limits: tasks.Limits { memory: 1 << 30 }, () => {
+    before = memory_left()
+    made = make()
+    used = before - memory_left()
+    _ = made.total  // This keeps it until it has been measured.
+    used
+  })
+}
+
+fn memory_left() -> Int {
+  runtime.read(:memory_left) else panic("the task has a memory limit")
+}
+
+test "the last hour takes the memory of its own buckets, and not of all that came before" {
+  snapshot = histogram_of(List.filled_by(2000, at => F64(at)), 0.0001)
+  since = [1.5, 2.5, 3.5]
+  subtracted = allocated_for(() => {
+    var last_hour = copy snapshot
+    for value in since { last_hour.record(value) }
+    last_hour.subtract(snapshot)
+    last_hour
+  })
+
+  expect subtracted <= 4 * allocated_for(() => histogram_of(since, 0.0001))
 }
