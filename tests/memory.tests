@@ -86,3 +86,59 @@ test "the last hour takes the memory of its own buckets, and not of all that cam
 
   expect subtracted <= 4 * allocated_for(() => histogram_of(since, 0.0001))
 }
+
+// At an error of 0, each number in a run has a bucket to itself.
+type Run { first: u8, size: u8 }
+
+fn Run.values(self) -> List<F64> { List.filled_by(@size, at => F64(Int(@first) * 16 + at)) }
+
+type Change =
+  | record(Run)
+  | merge(Run)
+  | subtract_all_but(u8)
+  | subtract_one_by_one_all_but(u8)
+  | coarsen(Accuracy)
+  | send
+
+type Changes = List<Change> where it.size <= 6
+
+// Returns the histogram that these calls leave, and its samples.
+fn after(changes: [Change]) -> (Histogram, List<F64>) {
+  var recorded = Histogram.new(0.0), values = List<F64>()
+  for change in changes {
+    error = recorded.relative_error()
+    match change {
+      :record(run) => {
+        for value in run.values() { recorded.record(value) }
+        values.extend(run.values())
+      }
+      :merge(run) => {
+        recorded.merge(histogram_of(run.values(), error))
+        values.extend(run.values())
+      }
+      :subtract_all_but(kept) =>
+        recorded.subtract(histogram_of(values.split_off(min(Int(kept), values.size)), error))
+      :subtract_one_by_one_all_but(kept) => for value in values.split_off(
+        min(Int(kept), values.size)
+      ) {
+        recorded.subtract(histogram_of([value], error))
+      }
+      :coarsen(wanted) => recorded = recorded.coarsened(max(wanted.error(), error))
+      :send => recorded =
+        bytes.try_decode<Histogram>(bytes.encode(recorded)) else panic("a histogram reads back")
+    }
+  }
+
+  (recorded, values)
+}
+
+test "whatever calls made a histogram, it takes about the memory that recording its samples does" (
+  changes: Changes,
+) {
+  for done in 0..=changes.size {
+    (made, values) = after(changes[..done])
+    error = made.relative_error()
+    expect allocated_for(() => after(changes[..done]).0)
+      <= 4 * allocated_for(() => histogram_of(values, error))
+  }
+}
