@@ -11,7 +11,7 @@
 4. A call that's refused changes nothing.
 5. Coarsening gives exactly what recording at the lower precision would have.
 6. The true cumulative count is always inside the bracket that I'm given, and at a bucket's edge the bracket is a single number.
-7. Memory grows with the range and the precision, and not with the number of samples.
+7. Memory grows with the range and the precision, and not with the number of samples, or with samples that I've subtracted.
 
 ## Other rules
 - Negative zero is recorded as zero.

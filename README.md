@@ -46,7 +46,7 @@ Your error is rounded down to a power of two, so 0.01 becomes 1/128, which split
 `merge` and `subtract` refuse a histogram of another precision, so that accuracy is never lost silently. Coarsen the finer one first, as in `coarse.merge(fine.coarsened(coarse.relative_error()))`.
 
 ## Memory and speed
-Only the buckets that have samples are stored, in a hash map. So the range and the precision limit the memory, however many samples there are, and a far outlier costs one bucket. These times are from bench/main.stet, for ten million samples between 1 and 1,000,000:
+Only the buckets that have samples are stored, in a hash map. So the range and the precision limit the memory, however many samples there are, and a far outlier costs one bucket. Subtracting gives memory back, once half of the buckets are gone. These times are from bench/main.stet, for ten million samples between 1 and 1,000,000:
 
 | Error | Buckets | `record` | `percentile` | `merge` |
 |-|-:|-:|-:|-:|
@@ -70,7 +70,7 @@ These hold for every sample, from the smallest subnormal float to the largest fi
 ## Where the proofs stop
 - They read a float's bits as IEEE 754 defines them (`exact` in grid.stet), and use exact arithmetic.
 - They take a percent to be the decimal that the standard library's `decimal_digits` gives for it, and show that it's refused just when it has none from 0 to 100. That this is the decimal you wrote, and so that just the floats from 0 to 100 are accepted, is only tested.
-- They limit the number of buckets, and not bytes. That nothing else in a histogram grows with the samples is only tested, by an estimate that leaves out the hash map's spare room.
+- They limit the number of buckets, and not bytes. It's only tested that nothing else in a histogram grows with the samples, and that after any mix of calls it takes at most four times the bytes that recording its samples would.
 - They end at the written form. Turning it into JSON or bytes and back is only tested, as is refusing input that's cut short or damaged.
 
 Which `Refusal` a call fails with, and its message, are only tested too. tests/model.tests also runs mixes of calls against a sorted list, with buckets that are worked out another way.

@@ -15,18 +15,28 @@ import ./ranks
 // A number of samples.
 pub type Count = Int where it >= 0
 
-// Two histograms are equal if they have the same precision and the same count in every bucket.
 pub type Histogram {
   internal readonly precision: Precision,
   counts: Map<Bits, Count>,  // The key is a bucket's upper edge. An empty bucket has no entry.
   pub readonly total: Count,
+  room: Size = 0,  // The most buckets that `subtract` has found since it last shrank the map.
 }
   claim every edge, count in @counts { count > 0 and grid.is_edge(edge, @precision) }
   // Infinity is an edge but never a sample, so it can't have a bucket to itself.
   claim @precision < 52 or not @counts.has(grid.infinity)
   claim @total == @counts.entry_list().sum(entry => entry.value)
 
-pub Histogram is Equal
+// Two histograms are equal if they have the same precision and the same count in every bucket.
+pub Histogram is Equal {
+  fn equals(self, other: Histogram) -> Bool {
+    // The laws compare with `==`, so they'd say little if it overlooked a difference.
+    claim if result {
+      @precision == other.precision and every edge: Bits { @count_in(edge) == other.count_in(edge) }
+    }
+
+    @precision == other.precision and @total == other.total and @counts == other.counts
+  }
+}
 
 // The samples that are above `low` and at most `high`. For the zeros, all three floats are 0.
 pub data Bucket { low: F64, high: F64, midpoint: F64, count: Count }
@@ -160,6 +170,7 @@ pub fn Histogram.subtract(edit self, other: Histogram) fails Refusal {
   if other.precision != @precision { fail :different_precisions }
   if other.counts.any((edge, count) => count > @count_in(edge)) { fail :negative_count }
 
+  @room = max(@room, @counts.size)
   for edge, count in other.counts {
     invariant @counts.entry_list().sum(entry => entry.value)
         - _rest.entry_list().sum(entry => entry.value)
@@ -176,6 +187,13 @@ pub fn Histogram.subtract(edit self, other: Histogram) fails Refusal {
   }
 
   @total -= other.total
+
+  // A map keeps the room of the entries that it loses. Shrinking it visits all the rest, so that
+  // waits until half are gone.
+  if @counts.size <= @room / 2 {
+    @counts.shrink_to_fit()
+    @room = @counts.size
+  }
 }
 
 // Returns the histogram that recording the same samples with this error would have given. It's

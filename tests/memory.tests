@@ -103,7 +103,7 @@ type Change =
 type Changes = List<Change> where it.size <= 6
 
 // Returns the histogram that these calls leave, and its samples.
-fn after(changes: [Change]) -> (Histogram, List<F64>) {
+fn after(changes: Changes) -> (Histogram, List<F64>) {
   var recorded = Histogram.new(0.0), values = List<F64>()
   for change in changes {
     error = recorded.relative_error()
@@ -141,4 +141,22 @@ test "whatever calls made a histogram, it takes about the memory that recording 
     expect allocated_for(() => after(changes[..done]).0)
       <= 4 * allocated_for(() => histogram_of(values, error))
   }
+}
+
+// The steps that it takes to move a window of this many buckets on by a hundred.
+fn steps_to_slide(size: u16) -> Int {
+  var window = histogram_of(List.filled_by(size, at => F64(at)), 0.0)
+  before = steps_so_far()
+  for at in 0..100 {
+    window.record(F64(at + Int(size)))
+    window.subtract(histogram_of([F64(at)], 0.0))
+  }
+
+  steps_so_far() - before
+}
+
+fn steps_so_far() -> Int { runtime.read(:test_steps) else panic("this is a test") }
+
+test "giving memory back doesn't make a small subtraction from a large histogram slow" {
+  expect steps_to_slide(each(4095, 4096, 5000)) <= 3 * steps_to_slide(100)
 }
