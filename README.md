@@ -60,7 +60,7 @@ These hold for every sample, from the smallest subnormal float to the largest fi
 - **Merging** shards of equal precision, in any order, gives exactly the histogram of all their samples.
 - **Subtracting** a shard undoes merging it, and subtracting an earlier snapshot leaves the samples since. A subtraction is refused just when the precisions differ or a count would be negative.
 - **Coarsening** to any wider error gives exactly what recording with that error does.
-- **A cumulative count** is exact at a bucket's edge. Between edges, its bracket is the true counts at the edges on either side. Zeros are counted exactly.
+- **A cumulative count** is exact at a bucket's edge. Between edges, its bracket is the true counts at the edges on either side. Zeros are counted exactly, and the count below zero is exactly 0.
 - **The edges** split each power of two into equal buckets, with each midpoint halfway. Where a power of two has no more floats than it would have buckets, each float has its own.
 - **`buckets()`** lists them lowest first, with no overlap, and leaves out no sample. Each has samples, counts just those between its edges, and has a midpoint that's within your error of them all.
 - **Memory.** If your samples are zero or from 2^a to 2^b, and each power of two has n buckets, at most (b − a) × n + 2 buckets are stored. There are never more than there are samples, and one `record` adds at most one.

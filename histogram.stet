@@ -283,6 +283,7 @@ pub fn Histogram.value_at_rank(self, rank: Int) -> F64? {
 // Otherwise `low` leaves out the bucket that the limit is in, and `high` includes it.
 pub fn Histogram.count_at_most(self, limit: F64) -> Bracket fails Refusal {
   claim fails == limit.is_nan()
+  claim if limit < 0.0 { succeeds and result == Bracket { low: 0, high: 0 } }
   claim never panics
 
   if limit.is_nan() { fail :invalid_limit }
