@@ -3,6 +3,7 @@
 ## Open questions
 - **Which rank does a percentile mean?** SPEC.md doesn't say. We use the nearest rank: percentile p of n samples is the sample at rank ceil(p × n / 100), counted from 1, and percentile 0 is the smallest. Nothing is interpolated.
 - **Does a cumulative count include its limit?** We say yes. It counts the samples that are at most the limit, so a bucket includes its upper edge and not its lower one.
+- **Should a histogram that's sent carry a checksum?** SPEC.md doesn't say. It has none, so the transport or the disk has to catch damage: in a small histogram's bytes, about one flipped bit in eight reads as another valid histogram. Adding one would change the format.
 
 ## Rules that must always hold
 1. A percentile is never further from the true one than the relative error that I chose, however tiny or enormous my samples are.
