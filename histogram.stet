@@ -84,6 +84,10 @@ pub fn Histogram.new(relative_error: F64) -> Histogram fails Refusal {
   Histogram { precision: precision_for(relative_error), counts: Map(), total: 0 }
 }
 
+internal fn Histogram.empty(precision: Precision) -> Histogram {
+  Histogram { precision, counts: Map(), total: 0 }
+}
+
 fn precision_for(relative_error: F64) -> Precision fails Refusal {
   grid.precision_for(relative_error) else fail :invalid_relative_error(relative_error)
 }
