@@ -28,7 +28,13 @@ pub type Window {
 
 // Why a window refused a call. For what a histogram would refuse too, such as a sample that's NaN,
 // it fails with a `histogram.Refusal`. A call that's refused changes nothing.
-pub type Refusal = invalid_slot_width(Int) | invalid_slot_count(Int) | too_old(Int) | too_new(Int)
+pub type Refusal =
+  | invalid_slot_width(Int)
+  | invalid_slot_count(Int)
+  | too_old(Int)
+  | too_new(Int)
+  | not_a_slot_start(Int)
+  | backwards_span
 
 pub Refusal is Shown {
   fn text(self) -> Text {
@@ -37,6 +43,8 @@ pub Refusal is Shown {
       :invalid_slot_count(count) => "a window has to have at least 1 slot, but got {count}"
       :too_old(time) => "time {time} is before the window's oldest slot"
       :too_new(time) => "time {time} is after the window's newest slot, so move the window first"
+      :not_a_slot_start(time) => "a span has to begin and end where a slot starts, but got {time}"
+      :backwards_span => "a span can't end before it begins"
     }
   }
 }
@@ -93,9 +101,22 @@ pub fn Window.record(edit self, value: F64, time: Int, times: Count = 1)
 }
 
 // Returns the histogram of all the samples that are kept.
-pub fn Window.histogram(self) -> Histogram {
+pub fn Window.histogram(self) -> Histogram { @merged(@slots.iter()) }
+
+// Returns the histogram of the samples from one time up to, but not including, another. Each has to
+// be the start of a slot. Slots after the newest count as empty.
+pub fn Window.span(self, from: Int, to: Int) -> Histogram fails Refusal {
+  if from % @slot_width != 0 { fail :not_a_slot_start(from) }
+  if to % @slot_width != 0 { fail :not_a_slot_start(to) }
+  if to < from { fail :backwards_span }
+  if from < @oldest_start() { fail :too_old(from) }
+
+  @merged(@slots.iter().at_least(from / @slot_width).less_than(to / @slot_width))
+}
+
+fn Window.merged(self, slots: sorted.Iter<Slot, Histogram>) -> Histogram {
   var all = Histogram.empty(@precision)
-  for entry in @slots.iter() {
+  for entry in slots {
     all.merge(entry.value) catch _ { never }
   }
 

@@ -89,4 +89,7 @@ test "each of a window's refusals has its own message" {
   expect "{Refusal.too_old(9)}" == "time 9 is before the window's oldest slot"
   expect "{Refusal.too_new(40)}"
     == "time 40 is after the window's newest slot, so move the window first"
+  expect "{Refusal.not_a_slot_start(15)}"
+    == "a span has to begin and end where a slot starts, but got 15"
+  expect "{Refusal.backwards_span}" == "a span can't end before it begins"
 }
