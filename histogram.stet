@@ -172,7 +172,7 @@ pub fn Histogram.subtract(edit self, other: Histogram) fails Refusal {
   }
 
   if other.precision != @precision { fail :different_precisions }
-  if other.counts.any((edge, count) => count > @count_in(edge)) { fail :negative_count }
+  if not @has_all(other) { fail :negative_count }
 
   @room = max(@room, @counts.size)
   for edge, count in other.counts {
@@ -198,6 +198,11 @@ pub fn Histogram.subtract(edit self, other: Histogram) fails Refusal {
     @counts.shrink_to_fit()
     @room = @counts.size
   }
+}
+
+// Whether each bucket has at least as many samples here as it has in `other`.
+internal fn Histogram.has_all(self, other: Histogram) -> Bool {
+  other.counts.all((edge, count) => count <= @count_in(edge))
 }
 
 // Returns the histogram that recording the same samples with this error would have given. It's

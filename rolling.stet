@@ -26,6 +26,19 @@ pub type Window {
   pub readonly total: Count = 0,
 }
 
+// Two windows are equal if they have the same settings, the same newest slot, and the same counts
+// in every slot.
+pub Window is Equal {
+  fn equals(self, other: Window) -> Bool {
+    @precision == other.precision
+      and @slot_width == other.slot_width
+      and @slot_count == other.slot_count
+      and @newest == other.newest
+      and @slots.size == other.slots.size
+      and @slots.iter().all((slot, samples) => other.slots.get(slot) == samples)
+  }
+}
+
 // Why a window refused a call. For what a histogram would refuse too, such as a sample that's NaN,
 // it fails with a `histogram.Refusal`. A call that's refused changes nothing.
 pub type Refusal =
@@ -35,6 +48,8 @@ pub type Refusal =
   | too_new(Int)
   | not_a_slot_start(Int)
   | backwards_span
+  | different_slots
+  | later_window
 
 pub Refusal is Shown {
   fn text(self) -> Text {
@@ -45,6 +60,8 @@ pub Refusal is Shown {
       :too_new(time) => "time {time} is after the window's newest slot, so move the window first"
       :not_a_slot_start(time) => "a span has to begin and end where a slot starts, but got {time}"
       :backwards_span => "a span can't end before it begins"
+      :different_slots => "the windows differ in the width or the number of their slots"
+      :later_window => "the other window has moved further, so move this one first"
     }
   }
 }
@@ -111,7 +128,7 @@ pub fn Window.span(self, from: Int, to: Int) -> Histogram fails Refusal {
   if to < from { fail :backwards_span }
   if from < @oldest_start() { fail :too_old(from) }
 
-  @merged(@slots.iter().at_least(from / @slot_width).less_than(to / @slot_width))
+  @merged(@slots_from(from / @slot_width).less_than(to / @slot_width))
 }
 
 fn Window.merged(self, slots: sorted.Iter<Slot, Histogram>) -> Histogram {
@@ -121,4 +138,54 @@ fn Window.merged(self, slots: sorted.Iter<Slot, Histogram>) -> Histogram {
   }
 
   all
+}
+
+// Adds the samples of `other`, slot by slot, leaving out its slots that are too old for this
+// window. It has to have the same settings, and can't have moved further.
+pub fn Window.merge(edit self, other: Window) fails Refusal | histogram.Refusal {
+  @check_fits(other)
+
+  oldest = @oldest()
+  var added = 0
+  for entry in other.slots_from(oldest) { added += entry.value.total }
+  @total = @total.checked_add(added) else fail histogram.Refusal.too_many_samples
+
+  for entry in other.slots_from(oldest) {
+    @slots.get_or_insert(entry.key, Histogram.empty(@precision)).merge(entry.value)
+  }
+}
+
+// Takes away what `merge` would add. It's refused if any bucket of a slot that's kept has fewer
+// samples here than it has there.
+pub fn Window.subtract(edit self, other: Window) fails Refusal | histogram.Refusal {
+  @check_fits(other)
+
+  // Every slot is checked before any is changed.
+  oldest = @oldest()
+  for entry in other.slots_from(oldest) {
+    if not (@slots.get(entry.key) is some(held) and held.has_all(entry.value)) {
+      fail histogram.Refusal.negative_count
+    }
+  }
+
+  for entry in other.slots_from(oldest) {
+    edit held = @slots.get(entry.key) else never
+    held.subtract(entry.value)
+    if held.total == 0 { _ = @slots.remove(entry.key) }
+    @total -= entry.value.total
+  }
+}
+
+// Fails unless `other` can be merged into this window, or subtracted from it, slot by slot.
+fn Window.check_fits(self, other: Window) fails Refusal | histogram.Refusal {
+  if other.precision != @precision { fail histogram.Refusal.different_precisions }
+  if other.slot_width != @slot_width or other.slot_count != @slot_count {
+    fail Refusal.different_slots
+  }
+
+  if other.newest > @newest { fail Refusal.later_window }
+}
+
+fn Window.slots_from(self, first: Slot) -> sorted.Iter<Slot, Histogram> {
+  @slots.iter().at_least(first)
 }

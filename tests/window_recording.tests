@@ -50,6 +50,10 @@ test "a sample is refused if it's too old, too new or not a sample" {
   expect window.record(0.0 / 0.0, 9, times) fails :too_old(9)
   expect window.histogram() == exactly([7.0, 8.0]) and window.total == 2
   expect window.newest_start() == 30
+
+  // Neither a refusal nor recording a sample 0 times leaves an empty slot behind.
+  window.record(1.0, 20, times: 0)
+  expect window == window_at(30, [(7.0, 10), (8.0, 39)])
 }
 
 test "the limit on the total is for all the kept slots together" {
@@ -92,4 +96,7 @@ test "each of a window's refusals has its own message" {
   expect "{Refusal.not_a_slot_start(15)}"
     == "a span has to begin and end where a slot starts, but got 15"
   expect "{Refusal.backwards_span}" == "a span can't end before it begins"
+  expect "{Refusal.different_slots}"
+    == "the windows differ in the width or the number of their slots"
+  expect "{Refusal.later_window}" == "the other window has moved further, so move this one first"
 }
