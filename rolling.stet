@@ -50,6 +50,8 @@ pub type Refusal =
   | backwards_span
   | different_slots
   | later_window
+  | not_a_multiple(Int)
+  | reaches_too_far_back
 
 pub Refusal is Shown {
   fn text(self) -> Text {
@@ -62,6 +64,9 @@ pub Refusal is Shown {
       :backwards_span => "a span can't end before it begins"
       :different_slots => "the windows differ in the width or the number of their slots"
       :later_window => "the other window has moved further, so move this one first"
+      :not_a_multiple(width) =>
+        "a coarser width has to be a whole multiple of the window's, but got {width}"
+      :reaches_too_far_back => "the coarser window would keep times that this one has dropped"
     }
   }
 }
@@ -105,9 +110,7 @@ pub fn Window.move_to(edit self, time: Int) {
 // moves the window.
 pub fn Window.record(edit self, value: F64, time: Int, times: Count = 1)
     fails Refusal | histogram.Refusal {
-  if time < @oldest_start() { fail Refusal.too_old(time) }
-  slot = time / @slot_width
-  if slot > @newest { fail Refusal.too_new(time) }
+  slot = @kept_slot(time)
 
   // The slot's histogram would refuse this too, but by then an empty slot would have been added.
   if not (0.0 <= value <= F64.max_value()) { fail histogram.Refusal.invalid_sample(value) }
@@ -115,6 +118,14 @@ pub fn Window.record(edit self, value: F64, time: Int, times: Count = 1)
 
   @total = @total.checked_add(times) else fail histogram.Refusal.too_many_samples
   @slots.get_or_insert(slot, Histogram.empty(@precision)).record(value, times)
+}
+
+// Returns the slot that a time is in, and fails unless it's kept.
+fn Window.kept_slot(self, time: Int) -> Slot fails Refusal {
+  if time < @oldest_start() { fail :too_old(time) }
+  slot = time / @slot_width
+  if slot > @newest { fail :too_new(time) }
+  slot
 }
 
 // Returns the histogram of all the samples that are kept.
@@ -184,6 +195,34 @@ fn Window.check_fits(self, other: Window) fails Refusal | histogram.Refusal {
   }
 
   if other.newest > @newest { fail Refusal.later_window }
+}
+
+// Returns the window that these settings would have given for the same moves and samples. The error
+// can't be finer than this one's, and the width has to be a whole multiple of this one's. It's
+// refused if it would keep a time that this window has dropped.
+pub fn Window.coarsened(self, relative_error: F64, slot_width: Int, slot_count: Int) -> Window
+    fails Refusal | histogram.Refusal {
+  var coarse = Window.new(relative_error, slot_width, slot_count)
+  if coarse.precision > @precision { fail histogram.Refusal.finer_precision }
+  if slot_width % @slot_width != 0 { fail Refusal.not_a_multiple(slot_width) }
+
+  coarse.move_to(@newest_start())
+  if coarse.oldest_start() < @oldest_start() { fail Refusal.reaches_too_far_back }
+
+  for entry in @slots_from(coarse.oldest_start() / @slot_width) {
+    coarse.add(entry.value.coarsened(relative_error), entry.key * @slot_width)
+  }
+
+  coarse
+}
+
+// Records all of a histogram's samples at one time. It has to have this window's precision.
+fn Window.add(edit self, samples: Histogram, time: Int) fails Refusal | histogram.Refusal {
+  slot = @kept_slot(time)
+  if samples.total == 0 { return }
+
+  @total = @total.checked_add(samples.total) else fail histogram.Refusal.too_many_samples
+  @slots.get_or_insert(slot, Histogram.empty(@precision)).merge(samples)
 }
 
 fn Window.slots_from(self, first: Slot) -> sorted.Iter<Slot, Histogram> {

@@ -99,4 +99,8 @@ test "each of a window's refusals has its own message" {
   expect "{Refusal.different_slots}"
     == "the windows differ in the width or the number of their slots"
   expect "{Refusal.later_window}" == "the other window has moved further, so move this one first"
+  expect "{Refusal.not_a_multiple(15)}"
+    == "a coarser width has to be a whole multiple of the window's, but got 15"
+  expect "{Refusal.reaches_too_far_back}"
+    == "the coarser window would keep times that this one has dropped"
 }
