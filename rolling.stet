@@ -6,8 +6,12 @@
 
 pub module
 
+part rolling_sending
+
 must not panic
 
+import bytes { Bytes }
+import json { Json }
 import sorted { SortedMap }
 import ./grid { Precision }
 import ./histogram { Count, Histogram }
