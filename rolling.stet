@@ -28,6 +28,7 @@ pub type Window {
   internal readonly newest: Slot = 0,
   slots: SortedMap<Slot, Histogram> = SortedMap.new(),  // An empty slot has no entry.
   pub readonly total: Count = 0,
+  room: Size = 0,  // The most entries that `slots` is known to have had since it was built.
 }
 
 // Two windows are equal if they have the same settings, the same newest slot, and the same counts
@@ -103,11 +104,14 @@ pub fn Window.move_to(edit self, time: Int) {
   if newest <= @newest { return }
 
   @newest = newest
+  @room = max(@room, @slots.size)
   oldest = @oldest()
   while @slots.first() is some(first) and first.key < oldest {
     @total -= first.value.total
     _ = @slots.pop_first()
   }
+
+  @give_back_room()
 }
 
 // Records a sample in the slot that its time is in, which has to be one that's kept. This never
@@ -183,12 +187,25 @@ pub fn Window.subtract(edit self, other: Window) fails Refusal | histogram.Refus
     }
   }
 
+  @room = max(@room, @slots.size)
   for entry in other.slots_from(oldest) {
     edit held = @slots.get(entry.key) else never
     held.subtract(entry.value)
     if held.total == 0 { _ = @slots.remove(entry.key) }
     @total -= entry.value.total
   }
+
+  @give_back_room()
+}
+
+// A sorted map keeps some of the room of the entries that it loses. Building it again visits all
+// the rest, so that waits until more than half are gone.
+fn Window.give_back_room(edit self) {
+  if @slots.size * 2 >= @room { return }
+
+  var roomy = replace(edit @slots, SortedMap.new())
+  while roomy.pop_first() is some(entry) { _ = @slots.put(entry.key, entry.value) }
+  @room = @slots.size
 }
 
 // Fails unless `other` can be merged into this window, or subtracted from it, slot by slot.

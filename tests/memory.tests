@@ -2,8 +2,8 @@
 // else in a histogram grows with the samples.
 import bytes
 import histogram { Histogram, Refusal }
-import runtime
 import tasks
+import ./meters { memory_left, steps_so_far }
 import ./samples { Accuracy, Sample, histogram_of, values_of }
 
 fn memory_of(recorded: Histogram) -> Int {
@@ -68,10 +68,6 @@ fn allocated_for(make: concurrent fn() -> Histogram fails Refusal) -> Int {
     _ = made.total  // This keeps it until it has been measured.
     used
   })
-}
-
-fn memory_left() -> Int {
-  runtime.read(:memory_left) else panic("the task has a memory limit")
 }
 
 test "the last hour takes the memory of its own buckets, and not of all that came before" {
@@ -154,8 +150,6 @@ fn steps_to_slide(size: u16) -> Int {
 
   steps_so_far() - before
 }
-
-fn steps_so_far() -> Int { runtime.read(:test_steps) else panic("this is a test") }
 
 test "giving memory back doesn't make a small subtraction from a large histogram slow" {
   expect steps_to_slide(each(4095, 4096, 5000)) <= 3 * steps_to_slide(100)
