@@ -106,3 +106,13 @@ fn steps_to_collect(count: u16) -> Int {
 test "a small report or a short span stays cheap with many slots" {
   expect steps_to_collect(each(4095, 4096, 50_000)) <= 3 * steps_to_collect(100)
 }
+
+test "a day of one-second slots rolls on through a million seconds" {
+  var window = Window.new(0.01, 1, 86_400)
+  for time in 0..1_000_000 {
+    window.move_to(time)
+    window.record(3.0, time)
+  }
+
+  expect window.total == 86_400 and window.oldest_start() == 913_600
+}
