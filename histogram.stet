@@ -107,6 +107,7 @@ pub fn Histogram.record(edit self, value: F64, times: Count = 1) fails Refusal {
   claim if fails { identical(self, old self) }
   claim @precision == old @precision
   claim @stored() <= (old self).stored() + 1
+  claim if succeeds { @total == old @total + times }
   claim if succeeds {
     every edge: Bits {
       if grid.is_edge(edge, @precision) {
@@ -202,6 +203,8 @@ pub fn Histogram.subtract(edit self, other: Histogram) fails Refusal {
 
 // Whether each bucket has at least as many samples here as it has in `other`.
 internal fn Histogram.has_all(self, other: Histogram) -> Bool {
+  claim result == every edge: Bits { other.count_in(edge) <= @count_in(edge) }
+
   other.counts.all((edge, count) => count <= @count_in(edge))
 }
 
@@ -210,6 +213,7 @@ internal fn Histogram.has_all(self, other: Histogram) -> Bool {
 pub fn Histogram.coarsened(self, relative_error: F64) -> Histogram fails Refusal {
   claim succeeds == (grid.precision_for(relative_error) is some(wanted) and wanted <= @precision)
   claim if succeeds { grid.precision_for(relative_error) == result.precision }
+  claim if succeeds { result.total == @total }
   claim if succeeds {
     every edge: Bits {
       if grid.is_edge(edge, result.precision) { result.through(edge) == @through(edge) }

@@ -20,15 +20,22 @@ pub Window is StandIn {
   rejection = "must have a window's settings, and slots that fit them"
 
   fn stand_in(self) -> Written {
+    var slots = List<WrittenSlot>()
+    for entry in @slots_from(0) {
+      invariant every each in _rest.entries() { each.key <= @newest }
+
+      slots.push(WrittenSlot {
+        start: entry.key * @slot_width,
+        buckets: entry.value.stand_in().buckets,
+      })
+    }
+
     Written {
       relative_error: @relative_error(),
       slot_width: @slot_width,
       slot_count: @slot_count,
       newest_start: @newest_start(),
-      slots: @slots.iter().map((slot, samples) => WrittenSlot {
-        start: slot * @slot_width,
-        buckets: samples.stand_in().buckets,
-      }),
+      slots,
     }
   }
 
@@ -47,7 +54,7 @@ pub Window is StandIn {
       if slot.start % window.slot_width != 0 { return none }
       samples =
         try Histogram.from_stand_in(histogram.Written { relative_error, buckets: slot.buckets })
-      window.add(samples, slot.start) catch _ { return none }
+      window.add_to(window.kept_slot(slot.start), samples) catch _ { return none }
     }
 
     window

@@ -39,6 +39,13 @@ internal proof fn counts_add_up(whole: Histogram, a: Histogram, b: Histogram, li
   if limit > 0 { counts_add_up(whole, a, b, limit - 1) }
 }
 
+internal proof fn all_counts_add_up(whole: Histogram, a: Histogram, b: Histogram) {
+  require every edge: Bits { whole.count_in(edge) == a.count_in(edge) + b.count_in(edge) }
+  claim every limit: Bits { whole.through(limit) == a.through(limit) + b.through(limit) } by {
+    counts_add_up(whole, a, b, limit)
+  }
+}
+
 internal proof fn same_counts_are_equal(a: Histogram, b: Histogram) {
   require a.precision == b.precision, a.total == b.total
   require every edge: Bits { a.count_in(edge) == b.count_in(edge) }

@@ -1,0 +1,44 @@
+// Facts about a window's slots.
+
+part of rolling
+
+// Splitting a map's entries at a key splits their sums there too.
+proof fn sums_split(entries: [Entry], key: Slot) {
+  require sorted.is_ascending(entries)
+
+  spec below = sorted.entries_below(entries, key)
+  spec from = sorted.entries_from(entries, key)
+  claim identical(below + from, entries)
+  claim every entry in below { entry.key < key }
+  claim every entry in from { entry.key >= key }
+
+  sorted.ranges_split_at_key(entries, sorted.WrappedKey { key })
+}
+
+proof fn middle_sum(
+  all: [Entry],
+  before: [Entry],
+  middle: [Entry],
+  after: [Entry],
+  first: Int,
+  end: Int,
+  limit: Int,
+) {
+  require identical(all, before + (middle + after))
+  require every entry in before { entry.key < first }
+  require every entry in middle { first <= entry.key < end }
+  require every entry in after { entry.key >= end }
+  claim middle.sum(entry => entry.value.through(limit))
+    == all.sum(entry => if first <= entry.key < end { entry.value.through(limit) } else { 0 })
+}
+
+internal proof fn divisions_nest(time: Int, width: Int, factor: Int) {
+  require time >= 0, width >= 1, factor >= 1
+  claim time / width / factor == time / (width * factor)
+}
+
+spec fn is_rising(entries: [Entry]) -> Bool {
+  every j in 0..entries.size {
+    every i in 0..j { entries[i].key < entries[j].key }
+  }
+}
