@@ -1,8 +1,12 @@
 // The package's rules, as laws about its real calls. This file is only here for its proofs, and the
 // package's users can't import it.
+
+part proved_rolling
+
 import ./grid { Bits, Power, Precision }
 import ./histogram { Bucket, Histogram }
 import ./ranks
+import ./rolling { Positive, Slot, Window }
 
 pub type Sample = F64 where 0.0 <= it <= F64.max_value()
 

@@ -48,13 +48,44 @@ pub type Window {
 // in every slot.
 pub Window is Equal {
   fn equals(self, other: Window) -> Bool {
+    claim result
+      == (@has_settings_of(other) and @newest == other.newest and every slot: Slot {
+        if @keeps(slot) { @in_slot(slot) == other.in_slot(slot) }
+      })
+
     @precision == other.precision
       and @slot_width == other.slot_width
       and @slot_count == other.slot_count
       and @newest == other.newest
-      and @slots.size == other.slots.size
-      and @slots.iter().all((slot, samples) => other.slots.get(slot) == samples)
+      and @is_matched_by(other)
+      and other.is_matched_by(self)
   }
+}
+
+// Whether each slot that has samples here has just the same ones in `other`.
+fn Window.is_matched_by(self, other: Window) -> Bool {
+  claim result == every slot: Slot {
+    if @in_slot(slot).total > 0 { @in_slot(slot) == other.in_slot(slot) }
+  }
+
+  for entry in @slots_from(0) {
+    invariant every each in _rest.entries() {
+      identical(each.value, @in_slot(each.key)) and each.value.total > 0
+    }
+
+    invariant every slot: Slot {
+      if @in_slot(slot).total > 0 and is_done(slot, _rest.entries()) {
+        @in_slot(slot) == other.in_slot(slot)
+      }
+    }
+
+    if not (other.slots.get(entry.key) is some(theirs) and entry.value == theirs) {
+      prove @in_slot(entry.key) != other.in_slot(entry.key)
+      return false
+    }
+  }
+
+  true
 }
 
 // Why a window refused a call. For what a histogram would refuse too, such as a sample that's NaN,

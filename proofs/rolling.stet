@@ -42,3 +42,27 @@ spec fn is_rising(entries: [Entry]) -> Bool {
     every i in 0..j { entries[i].key < entries[j].key }
   }
 }
+
+// `through`, for just the slots as far as `last`.
+internal spec fn Window.through_slot(
+  self,
+  is_chosen: fn(Int) -> Bool,
+  last: Int,
+  limit: Int,
+) -> Int {
+  @slots.entries().sum(entry => if entry.key <= last and is_chosen(entry.key) {
+    entry.value.through(limit)
+  } else {
+    0
+  })
+}
+
+internal proof fn slot_is_step(w: Window, is_chosen: fn(Int) -> Bool, slot: Slot, limit: Bits) {
+  claim w.through_slot(is_chosen, slot, limit)
+    == w.through_slot(is_chosen, slot - 1, limit)
+      + if is_chosen(slot) and w.keeps(slot) { w.in_slot(slot).through(limit) } else { 0 }
+
+  prove w.slots.entries()
+      .sum(entry => if entry.key == slot { entry.value.through(limit) } else { 0 })
+    == w.in_slot(slot).through(limit)
+}

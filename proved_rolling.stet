@@ -1,0 +1,320 @@
+// A window's rules, as laws about its real calls.
+
+part of proved
+
+pub type Time = Int where it >= 0
+pub data Timed { value: Sample, time: Time }
+
+// A window has seen a list of samples if none is after its newest slot, and each slot that it keeps
+// has the true cumulative counts of those in it. The list includes the samples that it has dropped.
+// The laws show that each call keeps this true, and what follows from it.
+pub spec fn has_seen(w: Window, samples: [Timed]) -> Bool {
+  (every sample in samples { sample.time / w.slot_width <= w.newest }) and every slot: Slot {
+    every edge: Bits {
+      if w.keeps(slot) and grid.is_edge(edge, w.precision) {
+        w.in_slot(slot).through(edge) == seen_in(samples, w.slot_width, slot, edge)
+      }
+    }
+  }
+}
+
+spec fn seen_in(samples: [Timed], width: Positive, slot: Int, edge: Bits) -> Int {
+  samples.count(sample => sample.time / width == slot and sample.value <= grid.value_of(edge))
+}
+
+pub proof fn new_window_has_seen_nothing(error: F64, width: Int, count: Int) {
+  claim if Window.new(error, width, count) returns w { has_seen(w, []) }
+}
+
+pub fn move_window(edit w: Window, samples: [Timed], time: Int) {
+  proved require has_seen(w, samples)
+  claim has_seen(w, samples)
+
+  spec before = w
+  w.move_to(time)
+  prove every slot: Slot {
+    if slot > before.newest { before.in_slot(slot).total == 0 }
+  }
+}
+
+pub fn record_in_window(edit w: Window, samples: [Timed], sample: Timed) {
+  proved require has_seen(w, samples)
+  claim has_seen(w, if succeeds { samples + [sample] } else { samples })
+
+  w.record(sample.value, sample.time)
+}
+
+pub fn merge_window(edit w: Window, samples: [Timed], other: Window, added: [Timed]) {
+  proved require has_seen(w, samples), has_seen(other, added)
+  claim has_seen(w, if succeeds { samples + added } else { samples })
+
+  spec before = w
+  w.merge(other)
+  proof slots_add_up(w, before, other)
+  proof later_slots_are_empty(other, added)
+}
+
+// Subtracting a window whose samples were merged is never refused, and leaves the rest, whatever
+// calls came in between.
+pub fn subtract_window(edit w: Window, samples: [Timed], other: Window, added: [Timed]) {
+  proved require has_seen(w, samples + added), has_seen(other, added), w.fits(other)
+  claim succeeds and has_seen(w, samples)
+
+  proof later_slots_are_empty(other, added)
+  prove every slot: Slot {
+    if w.keeps(slot) { rolling.is_within(w.in_slot(slot), other.in_slot(slot)) }
+  } by {
+    if w.keeps(slot) {
+      slot_holds(w, samples + added, slot)
+      slot_holds(other, added, slot)
+      part_is_within(
+        w.in_slot(slot),
+        other.in_slot(slot),
+        values_in(samples, w.slot_width, slot),
+        values_in(added, w.slot_width, slot),
+      )
+    }
+  }
+
+  spec before = w
+  w.subtract(other)
+  proof slots_add_up(before, w, other)
+}
+
+spec fn values_in(samples: [Timed], width: Positive, slot: Int) -> [Sample] {
+  samples.filter(sample => sample.time / width == slot).map(sample => sample.value)
+}
+
+proof fn slot_holds(w: Window, samples: [Timed], slot: Slot) {
+  require has_seen(w, samples), slot > w.newest - w.slot_count
+  claim holds(w.in_slot(slot), values_in(samples, w.slot_width, slot))
+  claim w.in_slot(slot).precision == w.precision
+
+  later_slots_are_empty(w, samples)
+}
+
+proof fn part_is_within(whole: Histogram, part: Histogram, rest: [Sample], in_part: [Sample]) {
+  require holds(whole, rest + in_part), holds(part, in_part), whole.precision == part.precision
+  claim rolling.is_within(whole, part)
+
+  prove every edge: Bits { part.count_in(edge) <= whole.count_in(edge) } by {
+    count_is_of_samples(part, in_part, edge)
+    count_is_of_samples(whole, rest + in_part, edge)
+  }
+}
+
+// The counts are true of the slots after the newest too, since no sample is there.
+proof fn later_slots_are_empty(w: Window, samples: [Timed]) {
+  require has_seen(w, samples)
+  claim every slot: Slot {
+    every edge: Bits {
+      if slot > w.newest - w.slot_count and grid.is_edge(edge, w.precision) {
+        w.in_slot(slot).through(edge) == seen_in(samples, w.slot_width, slot, edge)
+      }
+    }
+  }
+}
+
+proof fn slots_add_up(whole: Window, a: Window, b: Window) {
+  require every slot: Slot {
+    if whole.keeps(slot) {
+      rolling.is_sum(whole.in_slot(slot), a.in_slot(slot), b.in_slot(slot))
+    }
+  }
+
+  claim every slot: Slot {
+    if whole.keeps(slot) {
+      every edge: Bits {
+        whole.in_slot(slot).through(edge)
+          == a.in_slot(slot).through(edge) + b.in_slot(slot).through(edge)
+      }
+    }
+  } by {
+    if whole.keeps(slot) {
+      histogram.all_counts_add_up(whole.in_slot(slot), a.in_slot(slot), b.in_slot(slot))
+    }
+  }
+}
+
+// The samples and the settings decide a window that has moved as far, whatever calls made it and in
+// whatever order.
+pub proof fn samples_decide_window(a: Window, in_a: [Timed], b: Window, in_b: [Timed]) {
+  require has_seen(a, in_a), has_seen(b, in_b), is_permutation(in_a, in_b)
+  require a.has_settings_of(b), a.newest == b.newest
+  claim a == b
+
+  prove every slot: Slot {
+    if a.keeps(slot) { a.in_slot(slot) == b.in_slot(slot) }
+  } by {
+    if a.keeps(slot) {
+      prove every edge: Bits {
+        seen_in(in_a, a.slot_width, slot, edge) == seen_in(in_b, a.slot_width, slot, edge)
+      }
+
+      histogram.same_cumulative_counts_are_equal(a.in_slot(slot), b.in_slot(slot))
+    }
+  }
+}
+
+// Subtracting a window undoes merging it, even after a move to any time.
+pub fn subtracting_undoes_merging_window(w: Window, other: Window, time: Int) -> Bool {
+  claim succeeds and result
+
+  var changed = copy w, unchanged = copy w
+  changed.merge(other) catch _ { return changed == w }
+  changed.move_to(time)
+  unchanged.move_to(time)
+  prove every slot: Slot {
+    if changed.keeps(slot) {
+      rolling.is_sum(changed.in_slot(slot), unchanged.in_slot(slot), other.in_slot(slot))
+    }
+  }
+
+  changed.subtract(other)
+  prove every slot: Slot {
+    if changed.keeps(slot) { changed.in_slot(slot) == unchanged.in_slot(slot) }
+  } by {
+    if changed.keeps(slot) {
+      same_buckets_are_equal(changed.in_slot(slot), unchanged.in_slot(slot))
+    }
+  }
+
+  changed == unchanged
+}
+
+proof fn same_buckets_are_equal(a: Histogram, b: Histogram) {
+  require a.precision == b.precision, every edge: Bits { a.count_in(edge) == b.count_in(edge) }
+  claim a == b
+
+  histogram.all_counts_add_up(a, b, Histogram.empty(a.precision))
+  histogram.same_cumulative_counts_are_equal(a, b)
+}
+
+// The whole window gives the histogram of the samples from its oldest slot's start on.
+pub proof fn window_holds_its_samples(w: Window, samples: [Timed]) {
+  require has_seen(w, samples)
+  claim if w.histogram() returns h {
+    holds(h, samples.filter(sample => sample.time >= w.oldest_start()).map(sample => sample.value))
+  }
+
+  prove every sample in samples {
+    (sample.time >= w.oldest_start()) == w.keeps(sample.time / w.slot_width)
+  }
+
+  prove every edge: Bits {
+    if grid.is_edge(edge, w.precision) {
+      w.through(_ => true, edge) == samples.count(
+        sample => sample.time >= w.oldest_start() and sample.value <= grid.value_of(edge)
+      )
+    }
+  } by {
+    if grid.is_edge(edge, w.precision) {
+      chosen_slots_are_counted(w, samples, _ => true, edge, w.newest)
+    }
+  }
+}
+
+// A span gives the histogram of the samples whose times are in it.
+pub proof fn span_holds_its_samples(w: Window, samples: [Timed], from: Int, to: Int) {
+  require has_seen(w, samples)
+  claim if w.span(from, to) returns h {
+    holds(h, samples.filter(sample => from <= sample.time < to).map(sample => sample.value))
+  }
+
+  if w.span(from, to) returns _ {
+    spec first = from / w.slot_width
+    spec end = to / w.slot_width
+    prove every sample in samples {
+      (from <= sample.time < to)
+        == (w.keeps(sample.time / w.slot_width) and first <= sample.time / w.slot_width < end)
+    }
+
+    prove every edge: Bits {
+      if grid.is_edge(edge, w.precision) {
+        w.through(slot => first <= slot < end, edge) == samples.count(
+          sample => from <= sample.time < to and sample.value <= grid.value_of(edge)
+        )
+      }
+    } by {
+      if grid.is_edge(edge, w.precision) {
+        chosen_slots_are_counted(w, samples, slot => first <= slot < end, edge, w.newest)
+      }
+    }
+  }
+}
+
+// Adding up any choice of slots, as far as `last`, counts the kept samples that are in them.
+proof fn chosen_slots_are_counted(
+  w: Window,
+  samples: [Timed],
+  is_chosen: fn(Int) -> Bool,
+  edge: Bits,
+  last: Int,
+) {
+  require has_seen(w, samples), grid.is_edge(edge, w.precision), -1 <= last <= w.newest
+  claim w.through_slot(is_chosen, last, edge) == samples.count(
+    sample => w.keeps(sample.time / w.slot_width)
+      and sample.time / w.slot_width <= last
+      and is_chosen(sample.time / w.slot_width)
+      and sample.value <= grid.value_of(edge)
+  )
+  claim if last == w.newest {
+    w.through_slot(is_chosen, last, edge) == w.through(is_chosen, edge)
+  }
+
+  decreases last + 1
+
+  if last >= 0 {
+    rolling.slot_is_step(w, is_chosen, last, edge)
+    chosen_slots_are_counted(w, samples, is_chosen, edge, last - 1)
+  }
+}
+
+// A coarsened window has seen the same samples, and has moved just as far. So by
+// `samples_decide_window`, it's the one that its settings would have given.
+pub proof fn coarsened_window_has_seen_the_same(
+  fine: Window,
+  samples: [Timed],
+  now: Time,
+  error: F64,
+  width: Int,
+  count: Int,
+) {
+  require has_seen(fine, samples), fine.newest == now / fine.slot_width
+  claim if fine.coarsened(error, width, count) returns coarse {
+    has_seen(coarse, samples) and coarse.newest == now / width
+  }
+
+  if fine.coarsened(error, width, count) returns coarse {
+    spec factor: Positive = width / fine.slot_width
+    prove factor >= 1 and width == fine.slot_width * factor
+    rolling.divisions_nest(now, fine.slot_width, factor)
+    rolling.divisions_nest(fine.newest_start(), fine.slot_width, factor)
+    prove coarse.newest == fine.newest / factor
+    prove every sample in samples {
+      sample.time / width == sample.time / fine.slot_width / factor
+    } by {
+      rolling.divisions_nest(sample.time, fine.slot_width, factor)
+    }
+
+    prove every sample in samples { sample.time / width <= coarse.newest }
+    prove coarse.oldest() * factor >= fine.oldest()
+    prove every sample in samples {
+      if coarse.keeps(sample.time / width) { fine.keeps(sample.time / fine.slot_width) }
+    }
+
+    prove every slot: Slot {
+      every edge: Bits {
+        if coarse.keeps(slot) and grid.is_edge(edge, coarse.precision) {
+          fine.through(each => each / factor == slot, edge)
+            == seen_in(samples, coarse.slot_width, slot, edge)
+        }
+      }
+    } by {
+      if coarse.keeps(slot) and grid.is_edge(edge, coarse.precision) {
+        grid.coarse_edge_is_fine(edge, fine.precision, coarse.precision)
+        chosen_slots_are_counted(fine, samples, each => each / factor == slot, edge, fine.newest)
+      }
+    }
+  }
+}
