@@ -318,3 +318,15 @@ pub proof fn coarsened_window_has_seen_the_same(
     }
   }
 }
+
+// Any window reads back from the form in which it's written.
+pub proof fn written_window_reads_back(w: Window) {
+  claim Window.from_stand_in(w.stand_in()) == w
+
+  if Window.from_stand_in(w.stand_in()) is some(received) {
+    prove received.has_settings_of(w) and received.newest == w.newest
+    prove every slot: Slot { received.in_slot(slot) == w.in_slot(slot) } by {
+      histogram.same_cumulative_counts_are_equal(received.in_slot(slot), w.in_slot(slot))
+    }
+  }
+}

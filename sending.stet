@@ -67,7 +67,7 @@ pub Histogram is StandIn {
 }
 
 // Whether this has an error and midpoints that a histogram would write, and a total that fits.
-spec fn is_readable(written: Written) -> Bool {
+internal spec fn is_readable(written: Written) -> Bool {
   grid.precision_for(written.relative_error) is some(precision)
     and grid.relative_error(precision) == written.relative_error
     and written.buckets.sum(bucket => bucket.1) <= Int.max_value()
@@ -82,7 +82,7 @@ spec fn is_midpoint(value: F64, precision: Precision) -> Bool {
 
 // Whether these are a histogram's counts. They may be in any order, and a bucket that's listed more
 // than once is added up.
-spec fn lists(buckets: [(F64, Count)], h: Histogram) -> Bool {
+internal spec fn lists(buckets: [(F64, Count)], h: Histogram) -> Bool {
   every edge: Bits {
     if grid.is_edge(edge, h.precision) {
       h.through(edge)

@@ -66,3 +66,11 @@ internal proof fn slot_is_step(w: Window, is_chosen: fn(Int) -> Bool, slot: Slot
       .sum(entry => if entry.key == slot { entry.value.through(limit) } else { 0 })
     == w.in_slot(slot).through(limit)
 }
+
+proof fn listed_total(buckets: List<(F64, Count)>, relative_error: F64, h: Histogram) {
+  require histogram.is_readable(histogram.Written { relative_error, buckets }),
+    histogram.lists(buckets, h)
+  claim h.total == buckets.sum(bucket => bucket.1)
+
+  grid.infinity_is_edge(h.precision)
+}
