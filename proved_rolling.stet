@@ -30,11 +30,7 @@ pub fn move_window(edit w: Window, samples: [Timed], time: Int) {
   proved require has_seen(w, samples)
   claim has_seen(w, samples)
 
-  spec before = w
   w.move_to(time)
-  prove every slot: Slot {
-    if slot > before.newest { before.in_slot(slot).total == 0 }
-  }
 }
 
 pub fn record_in_window(edit w: Window, samples: [Timed], sample: Timed) {
@@ -99,7 +95,6 @@ proof fn part_is_within(whole: Histogram, part: Histogram, rest: [Sample], in_pa
 
   prove every edge: Bits { part.count_in(edge) <= whole.count_in(edge) } by {
     count_is_of_samples(part, in_part, edge)
-    count_is_of_samples(whole, rest + in_part, edge)
   }
 }
 
@@ -147,10 +142,6 @@ pub proof fn samples_decide_window(a: Window, in_a: [Timed], b: Window, in_b: [T
     if a.keeps(slot) { a.in_slot(slot) == b.in_slot(slot) }
   } by {
     if a.keeps(slot) {
-      prove every edge: Bits {
-        seen_in(in_a, a.slot_width, slot, edge) == seen_in(in_b, a.slot_width, slot, edge)
-      }
-
       histogram.same_cumulative_counts_are_equal(a.in_slot(slot), b.in_slot(slot))
     }
   }
@@ -197,10 +188,6 @@ pub proof fn window_holds_its_samples(w: Window, samples: [Timed]) {
     holds(h, samples.filter(sample => sample.time >= w.oldest_start()).map(sample => sample.value))
   }
 
-  prove every sample in samples {
-    (sample.time >= w.oldest_start()) == w.keeps(sample.time / w.slot_width)
-  }
-
   prove every edge: Bits {
     if grid.is_edge(edge, w.precision) {
       w.through(_ => true, edge) == samples.count(
@@ -224,10 +211,6 @@ pub proof fn span_holds_its_samples(w: Window, samples: [Timed], from: Int, to: 
   if w.span(from, to) returns _ {
     spec first = from / w.slot_width
     spec end = to / w.slot_width
-    prove every sample in samples {
-      (from <= sample.time < to)
-        == (w.keeps(sample.time / w.slot_width) and first <= sample.time / w.slot_width < end)
-    }
 
     prove every edge: Bits {
       if grid.is_edge(edge, w.precision) {
@@ -298,7 +281,6 @@ pub proof fn coarsened_window_has_seen_the_same(
     }
 
     prove every sample in samples { sample.time / width <= coarse.newest }
-    prove coarse.oldest() * factor >= fine.oldest()
     prove every sample in samples {
       if coarse.keeps(sample.time / width) { fine.keeps(sample.time / fine.slot_width) }
     }

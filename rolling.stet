@@ -79,10 +79,7 @@ fn Window.is_matched_by(self, other: Window) -> Bool {
       }
     }
 
-    if not (other.slots.get(entry.key) is some(theirs) and entry.value == theirs) {
-      prove @in_slot(entry.key) != other.in_slot(entry.key)
-      return false
-    }
+    if not (other.slots.get(entry.key) is some(theirs) and entry.value == theirs) { return false }
   }
 
   true
@@ -271,8 +268,6 @@ pub fn Window.span(self, from: Int, to: Int) -> Histogram fails Refusal {
   first = from / @slot_width
   end = to / @slot_width
   later = @slots_from(first)
-  proof @slots.is_ascending_when_valid()
-  proof later.is_ascending_when_valid()
   proof sums_split(@slots.entries(), first)
   proof sums_split(later.entries(), end)
   prove every limit: Bits {
@@ -342,8 +337,6 @@ pub fn Window.merge(edit self, other: Window) fails Refusal | histogram.Refusal 
   if total_of(kept) > Int.max_value() - @total { fail histogram.Refusal.too_many_samples }
 
   for entry in kept {
-    invariant @has_settings_of(old self) and @newest == old @newest
-    invariant is_rising(_rest.entries())
     invariant every each in _rest.entries() {
       @keeps(each.key)
         and identical(each.value, other.in_slot(each.key))
@@ -381,6 +374,7 @@ fn total_of(slots: sorted.Iter<Slot, Histogram>) -> Count {
   total
 }
 
+// Adds samples to one slot. It makes no entry for none.
 fn Window.add_to(edit self, slot: Slot, samples: Histogram) fails histogram.Refusal {
   proved require @keeps(slot), samples.precision == @precision
   claim succeeds == (old @total + samples.total <= Int.max_value())
@@ -450,6 +444,7 @@ pub fn Window.subtract(edit self, other: Window) fails Refusal | histogram.Refus
   @give_back_room()
 }
 
+// Whether these samples can be taken from one slot.
 fn Window.has_in(self, slot: Slot, samples: Histogram) -> Bool {
   claim if samples.total > 0 { result == is_within(@in_slot(slot), samples) }
 
@@ -558,9 +553,9 @@ pub fn Window.coarsened(self, relative_error: F64, slot_width: Int, slot_count: 
   coarse.move_to(@newest_start())
   if coarse.oldest_start() < @oldest_start() { fail Refusal.reaches_too_far_back }
 
-  factor = slot_width / @slot_width
+  factor: Positive = slot_width / @slot_width
   proof divisions_nest(@newest_start(), @slot_width, factor)
-  prove coarse.newest == @newest / factor and factor >= 1
+  prove coarse.newest == @newest / factor
   first = coarse.oldest() * factor
   spec empty = coarse
   proof @slots.is_ascending_when_valid()
@@ -601,6 +596,7 @@ pub fn Window.coarsened(self, relative_error: F64, slot_width: Int, slot_count: 
   coarse
 }
 
+// The slots that have samples, from `first` on, oldest first.
 fn Window.slots_from(self, first: Slot) -> sorted.Iter<Slot, Histogram> {
   claim result.is_valid() and not result.is_reversed() and is_rising(result.entries())
   claim every entry in result.entries() {
@@ -657,6 +653,7 @@ internal spec fn Window.has_settings_of(self, other: Window) -> Bool {
     and @slot_count == other.slot_count
 }
 
+// Whether `other` can be lined up with this window, to be merged or subtracted.
 internal spec fn Window.fits(self, other: Window) -> Bool {
   @has_settings_of(other) and other.newest <= @newest
 }
@@ -666,6 +663,7 @@ internal spec fn is_sum(whole: Histogram, a: Histogram, b: Histogram) -> Bool {
   every edge: Bits { whole.count_in(edge) == a.count_in(edge) + b.count_in(edge) }
 }
 
+// Whether each bucket of `whole` has at least the samples that it has in `part`.
 internal spec fn is_within(whole: Histogram, part: Histogram) -> Bool {
   every edge: Bits { part.count_in(edge) <= whole.count_in(edge) }
 }

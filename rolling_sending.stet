@@ -76,10 +76,7 @@ pub Window is StandIn {
     if window.relative_error() != relative_error { return none }
     if window.newest_start() != written.newest_start { return none }
 
-    spec empty = window
-    prove every slot: Slot { window.in_slot(slot).total == 0 }
     for at, slot in written.slots {
-      invariant window.has_settings_of(empty) and window.newest == empty.newest
       invariant window.total == total_in(written.slots[..at])
       invariant lists(written.slots[..at], window)
       invariant every each in written.slots[..at] {

@@ -61,10 +61,6 @@ internal proof fn slot_is_step(w: Window, is_chosen: fn(Int) -> Bool, slot: Slot
   claim w.through_slot(is_chosen, slot, limit)
     == w.through_slot(is_chosen, slot - 1, limit)
       + if is_chosen(slot) and w.keeps(slot) { w.in_slot(slot).through(limit) } else { 0 }
-
-  prove w.slots.entries()
-      .sum(entry => if entry.key == slot { entry.value.through(limit) } else { 0 })
-    == w.in_slot(slot).through(limit)
 }
 
 proof fn listed_total(buckets: List<(F64, Count)>, relative_error: F64, h: Histogram) {
