@@ -28,7 +28,7 @@ pub proof fn new_window_has_seen_nothing(error: F64, width: Int, count: Int) {
 
 pub fn move_window(edit w: Window, samples: [Timed], time: Int) {
   proved require has_seen(w, samples)
-  claim has_seen(w, samples)
+  claim has_seen(w, samples) and w.newest == max(old w.newest, time / w.slot_width)
 
   w.move_to(time)
 }
@@ -50,8 +50,13 @@ pub fn merge_window(edit w: Window, samples: [Timed], other: Window, added: [Tim
   proof later_slots_are_empty(other, added)
 }
 
+pub proof fn order_is_ignored(w: Window, samples: [Timed], reordered: [Timed]) {
+  require has_seen(w, samples), is_permutation(samples, reordered)
+  claim has_seen(w, reordered)
+}
+
 // Subtracting a window whose samples were merged is never refused, and leaves the rest, whatever
-// calls came in between.
+// calls came in between. By `order_is_ignored`, its samples can be listed last.
 pub fn subtract_window(edit w: Window, samples: [Timed], other: Window, added: [Timed]) {
   proved require has_seen(w, samples + added), has_seen(other, added), w.fits(other)
   claim succeeds and has_seen(w, samples)
