@@ -1,5 +1,5 @@
 # histogram
-A Stet package that summarizes measurements from tiny to enormous, such as latencies or particle sizes. You choose a relative error, and every percentile is within it. Histograms can be merged and subtracted without loss, and coarsened to a wider error.
+A Stet package that summarizes measurements from tiny to enormous, such as latencies or particle sizes. You choose a relative error, and every percentile is within it. Histograms can be merged and subtracted without loss, and coarsened to a wider error. A rolling window does the same for just the recent samples.
 
 Add it with `stet add DIR scope/histogram`, where DIR is this folder.
 
@@ -40,6 +40,57 @@ demo/main.stet is a longer example, which combines the latencies of three server
 
 A call that's refused fails with a `Refusal`, and changes nothing. That includes one that would take `total` past the largest Int. To send a histogram to another machine, write it with `json.encode` or `bytes.encode`. Neither has a checksum, so damage that leaves a valid histogram, such as a changed count, isn't noticed.
 
+## A rolling window
+A `Window` keeps a histogram for each recent slot of time. This finds the 99th percentile of the last five minutes, over two machines, with times in seconds.
+
+```stet
+import scope/histogram/rolling { Window }
+
+fn main() {
+  var fleet = Window.new(0.01, slot_width: 10, slot_count: 30)
+  var a = copy fleet, b = copy fleet
+
+  a.move_to(1000)
+  a.record(20.0, time: 1000, times: 98)
+  b.move_to(1000)
+  b.record(900.0, time: 750, times: 2)  // A late sample goes in its own slot.
+
+  fleet.move_to(1000)
+  fleet.merge(a)
+  fleet.merge(b)
+  if fleet.histogram().percentile(99.0) is some(p99) { Console.print("{p99}") }  // 900
+  Console.print("{fleet.span(950, 1010).total}")  // 98 were in the last minute.
+
+  // Later, a's next report replaces its last one.
+  last_report = copy a
+  a.move_to(1050)
+  a.record(30.0, time: 1050)
+  fleet.move_to(1050)
+  fleet.subtract(last_report)
+  fleet.merge(a)
+  Console.print("{fleet.total} since {fleet.oldest_start()}")  // 99 since 760
+}
+```
+
+Times are whole numbers from 0 up, in your own unit, and no clock is read. Slot k runs from k × `slot_width` up to, but not including, the start of the next. A window keeps its newest slot and those just before it, up to `slot_count`. Only `move_to` moves it, so one machine's wrong clock can't wipe out everyone's samples.
+
+| Call | What it does |
+|-|-|
+| `Window.new(error, slot_width, slot_count)` | Makes an empty window, whose newest slot is slot 0. The width and the count are at least 1. |
+| `move_to(time)` | If the time is in a later slot, makes that the newest and drops those that are too old. Any other time changes nothing. |
+| `record(value, time, times = 1)` | Records a sample in its time's slot. It's refused as too old or too new if that slot isn't kept. |
+| `histogram()` | Returns a `Histogram` of all the samples that are kept. |
+| `span(from, to)` | Returns one of the samples from `from` up to, but not including, `to`. Both are starts of slots, and `from` is from `oldest_start()` to `to`. Slots after the newest count as empty. |
+| `merge(other)` | Adds another window's samples, slot by slot, leaving out its slots that are too old for this one. It has to have the same settings, and its newest slot can't be later than this one's. |
+| `subtract(other)` | Takes them away on the same terms, unless a count in any slot would become negative. |
+| `coarsened(error, slot_width, slot_count)` | Returns a copy with the same or a wider error, and a width that's a whole multiple of this one's. It's refused if it would keep a time before `oldest_start()`. |
+| `total`, `oldest_start()`, `newest_start()` | The number of samples, and when the oldest and the newest kept slots start. |
+| `relative_error()`, `slot_width`, `slot_count` | The settings. |
+
+A call that's refused changes nothing. It fails with a `histogram.Refusal` where a histogram would have, as for a NaN or a `total` past the largest Int, and otherwise with a `rolling.Refusal`. A window is sent as a histogram is, by `json.encode` or `bytes.encode`.
+
+When a machine restarts, its next report no longer has its earlier samples. So don't subtract its last report from before the restart, and those samples will stay until their slots are dropped.
+
 ## Precision
 Your error is rounded down to a power of two, so 0.01 becomes 1/128, which splits each power of two into 64 equal buckets. A bucket includes its upper edge, and its samples are estimated by its midpoint. Zero is counted apart, and stays exact. An error of 0 keeps every float apart.
 
@@ -54,6 +105,14 @@ Only the buckets that have samples are stored, in a hash map. So the range and t
 | 0.001 | 10,193 | 10 ns | 0.1 ms | 0.1 ms |
 | 0.00001 | 1,303,211 | 130 ns | 20 ms | 60 ms |
 
+A window stores only the slots that have samples, in a sorted map, which gives its spare room back once more than half of them are gone. So a move costs only what it drops, however far it goes. These times are from bench/window.stet, with a sample in every slot:
+
+| Slots | `move_to` and `record` | `histogram` | `merge` |
+|-:|-:|-:|-:|
+| 300 | 100 ns | 10 µs | 10 µs |
+| 86,400 | 140 ns | 2 ms | 13 ms |
+| 1,000,000 | 170 ns | 20 ms | 150 ms |
+
 ## What's proved
 These hold for every sample, from the smallest subnormal float to the largest finite one, and at every precision. The laws are in proved.stet, and those about where the edges are in proofs/spacing.stet.
 - **Percentiles.** Every percentile is finite, and within the error that you chose of the sample that sorting puts at its rank. That rank is exactly the one in the table above, for any total. The value at each rank is within the error too.
@@ -67,10 +126,19 @@ These hold for every sample, from the smallest subnormal float to the largest fi
 - **The written form,** which is the error and a list of midpoints and counts, reads back as the same histogram. A list is accepted just when its error and midpoints are ones that a histogram would write and its total fits in an Int. It may be in any order, and a bucket that's listed twice is added up.
 - **Refusals.** A `record`, `merge` or `subtract` that's refused changes nothing. No call panics, unless memory runs out. A negative `times` never gets that far: it isn't a `Count`, so a guard in your own code panics.
 
+These hold for every window, at any time up to the largest Int. The laws are in proved_rolling.stet.
+- **A window, or a span of it,** gives exactly the histogram of the samples whose times are in it, after any moves, records and merges, in any order.
+- **Only a move moves it,** and then to just the slot of the time that you gave, if that's later.
+- **Subtracting** a window that was merged is never refused and undoes the merge, even after moves, records and other merges.
+- **Coarsening** gives exactly the window that those settings would have, for the same samples and the same latest time.
+- **The written form** reads back as an equal window, and two are equal just when their settings, newest slots and counts in every slot are. It's accepted just when it has a window's settings, slots that such a window keeps, buckets that a histogram would write, and a total that fits.
+- **No empty or dropped slot is stored.**
+- **Refusals.** Each call is refused in just the cases above, and then changes nothing in any slot. Nothing in the window's own code panics. The standard library's sorted map would at 2^48 slots that have samples, which is more than memory holds.
+
 ## Where the proofs stop
 - They read a float's bits as IEEE 754 defines them (`exact` in grid.stet), and use exact arithmetic.
 - They take a percent to be the decimal that the standard library's `decimal_digits` gives for it, and show that it's refused just when it has none from 0 to 100. That this is the decimal you wrote, and so that just the floats from 0 to 100 are accepted, is only tested.
-- They limit the number of buckets, and not bytes. It's only tested that nothing else in a histogram grows with the samples, and that after any mix of calls it takes at most four times the bytes that recording its samples would.
+- They limit the number of buckets, and not bytes. It's only tested that nothing else in a histogram grows with the samples, and that after any mix of calls it takes at most four times the bytes that recording its samples would. A window's bytes after it drops or empties slots, and its speed, are only tested too.
 - They end at the written form. Turning it into JSON or bytes and back is only tested, as is refusing input that's cut short or damaged.
 
-Which `Refusal` a call fails with, and its message, are only tested too. tests/model.tests also runs mixes of calls against a sorted list, with buckets that are worked out another way.
+Which `Refusal` a call fails with, and its message, are only tested too. tests/model.tests also runs mixes of calls against a sorted list, with buckets that are worked out another way, and tests/window_model.tests does the same for a window, against a list of samples and their times.
