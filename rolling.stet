@@ -189,8 +189,8 @@ pub fn Window.move_to(edit self, time: Int) {
       sum_without(@slots.entries(), 0, entry => entry.value.total)
     }
 
-    @total -= first.value.total
-    _ = @slots.pop_first()
+    dropped = @slots.pop_first() else never
+    @total -= dropped.value.total
   }
 
   @newest = newest
