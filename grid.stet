@@ -72,6 +72,26 @@ pub fn midpoint(bits: Bits, precision: Precision) -> Bits {
   low + (upper_edge(bits, precision) - low + 1) / 2
 }
 
+// Returns the least and the greatest float that can stand for all of the bucket that `bits` is in:
+// those in it that are within the error of every sample that it could hold. The bucket is up to
+// twice as wide as the error, so that can leave little but its midpoint.
+pub fn estimates(bits: Bits, precision: Precision) -> (Bits, Bits) {
+  if bits == 0 { return (0, 0) }
+
+  first = lower_edge(bits, precision) + 1
+  last = min(upper_edge(bits, precision), infinity - 1)
+  (max(first, last - leeway(last, precision)), min(last, first + leeway(first, precision)))
+}
+
+// Returns the number of floats by which an estimate in the same bucket can miss this sample.
+fn leeway(bits: Bits, precision: Precision) -> Int { significand(bits) / (2 << precision) }
+
+// A float is its significand times the gap between it and the float below.
+pub fn significand(bits: Bits) -> Int { bits - gap_doublings(bits) * (1 << fraction_bits) }
+
+// That gap is the smallest float, doubled this many times.
+pub fn gap_doublings(bits: Bits) -> Int { max((bits - 1) / (1 << fraction_bits) - 1, 0) }
+
 // Returns the number of floats in the bucket that has the next float after `bits`.
 fn width_above(bits: Bits, precision: Precision) -> Int { 1 << shift_above(bits, precision) }
 

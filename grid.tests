@@ -96,3 +96,32 @@ test "the midpoint is within the error at both ends of every power of two, at ev
     }
   }
 }
+
+fn estimates_at(value: F64, precision: Precision) -> (F64, F64) {
+  (least, greatest) = estimates(bits_of(value) else panic("the tests only use samples"), precision)
+  (value_of(least), value_of(greatest))
+}
+
+test "a bucket's estimates are within the error of both of its ends" {
+  expect estimates_at(0.0, 1) == (0.0, 0.0)
+  expect estimates_at(smallest, 1) == (smallest, smallest)
+  expect estimates_at(0.3, 52) == (0.3, 0.3)
+  expect estimates_at(1000.0, 1) == (F64(768).nextafter(1e3), F64(960).nextafter(1e3))
+  expect estimates_at(70.0, 6) == (70.0 - 70.0 / 128.0, (69.0 + 69.0 / 128.0).nextafter(1e3))
+  expect estimates_at(F64.max_value(), 51) == (F64.max_value(), F64.max_value())
+}
+
+test "the estimates are just the floats that serve a whole bucket, among the smallest floats" {
+  for precision in 0..=6 {
+    for bits in 1..=300 {
+      (least, greatest) = estimates(bits, precision)
+      first = lower_edge(bits, precision) + 1
+      last = upper_edge(bits, precision)
+      for estimate in first - 1..=last + 1 {
+        is_near =
+          [first, last].all(sample => (estimate - sample).abs() * (2 << precision) <= sample)
+        expect (least <= estimate <= greatest) == (first <= estimate <= last and is_near)
+      }
+    }
+  }
+}
