@@ -9,6 +9,7 @@ must not panic
 
 import bytes { Bytes }
 import json { Json }
+import ./decimals
 import ./grid { Bits, Precision }
 import ./ranks
 
@@ -265,6 +266,17 @@ pub fn Histogram.percentile(self, percent: F64) -> F64? fails Refusal {
   @value_at_rank(rank)
 }
 
+// Returns a percentile in round numbers, such as 0.0124 where `percentile` gives 0.01239013671875.
+// It's the number in the same bucket that has the fewest significant digits, of those that are
+// within the relative error of every sample that the bucket could hold. Of several, it's the one
+// that's nearest to the midpoint, and then the lower.
+pub fn Histogram.round_percentile(self, percent: F64) -> F64? fails Refusal {
+  rank = ranks.of_percent(percent, @total) else fail :invalid_percent(percent)
+  edge = try @edge_at_rank(rank)
+  (least, greatest) = grid.estimates(edge, @precision)
+  decimals.roundest(least, grid.midpoint(edge, @precision), greatest)
+}
+
 // Returns the sample at a rank, to within the relative error. The smallest sample has rank 1, and
 // the largest has rank `total`. Any other rank gives none.
 pub fn Histogram.value_at_rank(self, rank: Int) -> F64? {
@@ -274,6 +286,16 @@ pub fn Histogram.value_at_rank(self, rank: Int) -> F64? {
       @through(edge - 1) < rank <= @through(edge)
         and identical(value, grid.value_of(grid.midpoint(edge, @precision)))
     }
+  }
+
+  grid.value_of(grid.midpoint(try @edge_at_rank(rank), @precision))
+}
+
+// Returns the upper edge of the bucket that has the sample at this rank.
+internal fn Histogram.edge_at_rank(self, rank: Int) -> Bits? {
+  claim (result is not none) == (1 <= rank <= @total)
+  claim if result is some(edge) {
+    @counts.has(edge) and @through(edge - 1) < rank <= @through(edge)
   }
 
   if rank < 1 { return none }
@@ -286,7 +308,7 @@ pub fn Histogram.value_at_rank(self, rank: Int) -> F64? {
     proof sums_around(entries, at)
 
     seen += entry.value
-    if seen >= rank { return grid.value_of(grid.midpoint(entry.key, @precision)) }
+    if seen >= rank { return entry.key }
   }
 
   none
