@@ -22,6 +22,7 @@ fn main() {
     shard = copy all
     timed("buckets", () => "{all.buckets().size}")
     timed("percentile", () => "{all.percentile(99.0) else panic("there are samples")}")
+    timed("round_percentile", () => "{all.round_percentile(99.0) else panic("there are samples")}")
     timed("count_at_most", () => "{all.count_at_most(1000.0)}")
     timed("coarsened", () => "{all.coarsened(0.1).total}")
     timed("merge", () => {
