@@ -15,6 +15,8 @@ type Exponent = Int where -400 <= it <= 400
 // Returns the roundest float from `least` to `greatest`. Of those that are equally round, it's the
 // one whose decimal is nearest to `middle`, and of two that are equally near, the lower.
 pub fn roundest(least: Bits, middle: Bits, greatest: Bits) -> F64 {
+  claim if least <= middle <= greatest { grid.value_of(least) <= result <= grid.value_of(greatest) }
+
   low = grid.value_of(least)
   high = grid.value_of(greatest)
   if least == greatest { return low }
@@ -60,6 +62,9 @@ fn nearer(lower: Printed, higher: Printed, middle: Bits) -> Printed {
   if sum.shl(1074).compare(twice_middle) < 0 { higher } else { lower }
 }
 
+// `Integer.pow` recurses, so with it a round percentile couldn't be proved never to panic.
 fn times_power_of_ten(number: Int, power: Size) -> Integer {
-  Integer.from_int(10).pow(power).mul_int(number)
+  var product = Integer.from_int(number).mul_int(10.pow(power % 18))
+  for _ in 0..power / 18 { product = product.mul_int(10.pow(18)) }
+  product
 }

@@ -6,7 +6,7 @@
 //
 // A bucket includes its upper edge and not its lower one. Zero has a bucket to itself.
 
-part proofs/grid, proofs/spacing
+part proofs/grid, proofs/spacing, proofs/estimates
 
 const fraction_bits = 52
 const one = 0x3ff0_0000_0000_0000
@@ -121,6 +121,12 @@ pub spec fn is_within(estimate: F64, truth: F64, error: F64) -> Bool {
     and bits_of(truth) is some(actual)
     and bits_of(error) is some(allowed)
     and (exact(estimated) - exact(actual)).abs() * exact(one) <= exact(allowed) * exact(actual)
+}
+
+// Whether a float is one of those that can stand for the bucket that `bits` is in.
+pub spec fn is_estimate(estimate: Bits, bits: Bits, precision: Precision) -> Bool {
+  (least, greatest) = estimates(bits, precision)
+  least <= estimate <= greatest
 }
 
 pub spec fn is_edge(bits: Bits, precision: Precision) -> Bool {

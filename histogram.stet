@@ -271,8 +271,21 @@ pub fn Histogram.percentile(self, percent: F64) -> F64? fails Refusal {
 // within the relative error of every sample that the bucket could hold. Of several, it's the one
 // that's nearest to the midpoint, and then the lower.
 pub fn Histogram.round_percentile(self, percent: F64) -> F64? fails Refusal {
+  claim never panics
+  claim succeeds == ranks.is_percent(percent)
+  claim if succeeds { (result is none) == (@total == 0) }
+  claim if succeeds and result is some(value) {
+    any rank: Int {
+      ranks.is_nearest_rank(rank, percent, @total)
+        and @edge_at_rank(rank) is some(edge)
+        and grid.bits_of(value) is some(estimate)
+        and grid.is_estimate(estimate, edge, @precision)
+    }
+  }
+
   rank = ranks.of_percent(percent, @total) else fail :invalid_percent(percent)
   edge = try @edge_at_rank(rank)
+  proof grid.midpoint_is_an_estimate(edge, @precision)
   (least, greatest) = grid.estimates(edge, @precision)
   decimals.roundest(least, grid.midpoint(edge, @precision), greatest)
 }

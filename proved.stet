@@ -107,6 +107,40 @@ pub proof fn percentiles_are_within_error(
   }
 }
 
+// So is every round percentile, and it's in the same bucket as that sample.
+pub proof fn round_percentiles_are_within_error(
+  h: Histogram,
+  error: F64,
+  samples: [Sample],
+  sorted: [Sample],
+  percent: F64,
+  rank: Int,
+) {
+  require holds(h, samples), grid.precision_for(error) == h.precision
+  require is_permutation(sorted, samples), sorted.is_sorted(), samples.size > 0
+  require ranks.is_percent(percent), ranks.is_nearest_rank(rank, percent, samples.size)
+  claim 1 <= rank <= sorted.size
+    and h.round_percentile(percent) is some(value)
+    and value.is_finite()
+    and grid.is_within(value, sorted[rank - 1], error)
+    and grid.bits_of(value) is some(estimate)
+    and grid.bits_of(sorted[rank - 1]) is some(truth)
+    and grid.upper_edge(estimate, h.precision) == grid.upper_edge(truth, h.precision)
+
+  total_is_size(h, samples)
+  prove 1 <= rank <= sorted.size
+  if h.round_percentile(percent) is some(value) and h.edge_at_rank(rank) is some(edge) {
+    spec estimate = grid.bits_of(value) else 0
+    spec truth = grid.bits_of(sorted[rank - 1]) else 0
+    prove grid.is_estimate(estimate, edge, h.precision)
+    rank_is_in_bucket(h, samples, sorted, rank, edge)
+    grid.midpoint_is_in_bucket(edge, h.precision)
+    grid.midpoint_is_in_bucket(truth, h.precision)
+    grid.estimate_is_within_error(estimate, edge, truth, h.precision)
+    grid.precision_keeps_to_error(value, sorted[rank - 1], error, h.precision)
+  }
+}
+
 proof fn rank_is_in_bucket(
   h: Histogram,
   samples: [Sample],
