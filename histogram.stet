@@ -278,16 +278,22 @@ pub fn Histogram.round_percentile(self, percent: F64) -> F64? fails Refusal {
     any rank: Int {
       ranks.is_nearest_rank(rank, percent, @total)
         and @edge_at_rank(rank) is some(edge)
-        and grid.bits_of(value) is some(estimate)
-        and grid.is_estimate(estimate, edge, @precision)
+        and identical(value, round_estimate(edge, @precision))
     }
   }
 
   rank = ranks.of_percent(percent, @total) else fail :invalid_percent(percent)
-  edge = try @edge_at_rank(rank)
-  proof grid.midpoint_is_an_estimate(edge, @precision)
-  (least, greatest) = grid.estimates(edge, @precision)
-  decimals.roundest(least, grid.midpoint(edge, @precision), greatest)
+  round_estimate(try @edge_at_rank(rank), @precision)
+}
+
+// Returns the round number that stands for the bucket that ends at `edge`.
+internal fn round_estimate(edge: Bits, precision: Precision) -> F64 {
+  proved require edge < grid.infinity or precision < 52
+  claim grid.bits_of(result) is some(estimate) and grid.is_estimate(estimate, edge, precision)
+
+  proof grid.midpoint_is_an_estimate(edge, precision)
+  (least, greatest) = grid.estimates(edge, precision)
+  decimals.roundest(least, grid.midpoint(edge, precision), greatest)
 }
 
 // Returns the sample at a rank, to within the relative error. The smallest sample has rank 1, and
@@ -309,6 +315,10 @@ internal fn Histogram.edge_at_rank(self, rank: Int) -> Bits? {
   claim (result is not none) == (1 <= rank <= @total)
   claim if result is some(edge) {
     @counts.has(edge) and @through(edge - 1) < rank <= @through(edge)
+  }
+
+  claim if result is some(edge) {
+    grid.is_edge(edge, @precision) and (edge < grid.infinity or @precision < 52)
   }
 
   if rank < 1 { return none }

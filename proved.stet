@@ -128,7 +128,7 @@ pub proof fn round_percentiles_are_within_error(
     and grid.upper_edge(estimate, h.precision) == grid.upper_edge(truth, h.precision)
 
   total_is_size(h, samples)
-  prove 1 <= rank <= sorted.size
+  prove ranks.of_percent(percent, h.total) == rank
   if h.round_percentile(percent) is some(value) and h.edge_at_rank(rank) is some(edge) {
     spec estimate = grid.bits_of(value) else 0
     spec truth = grid.bits_of(sorted[rank - 1]) else 0
@@ -139,6 +139,35 @@ pub proof fn round_percentiles_are_within_error(
     grid.estimate_is_within_error(estimate, edge, truth, h.precision)
     grid.precision_keeps_to_error(value, sorted[rank - 1], error, h.precision)
   }
+}
+
+// A higher percent never gives a lower round percentile.
+pub proof fn round_percentiles_are_in_order(h: Histogram, lower: F64, higher: F64) {
+  require h.total > 0, ranks.is_percent(lower), ranks.is_percent(higher)
+  require ranks.is_at_most(lower, higher)
+  claim h.round_percentile(lower) is some(low)
+    and h.round_percentile(higher) is some(high)
+    and low <= high
+
+  spec low_rank = ranks.of_percent(lower, h.total) else 0
+  spec high_rank = ranks.of_percent(higher, h.total) else 0
+  ranks.ranks_are_in_order(lower, low_rank, higher, high_rank, h.total)
+  histogram.edges_are_in_order(h, low_rank, h, high_rank)
+  if h.edge_at_rank(low_rank) is some(low_edge) and h.edge_at_rank(high_rank) is some(high_edge) {
+    prove identical(h.round_percentile(lower), histogram.round_estimate(low_edge, h.precision))
+    prove identical(h.round_percentile(higher), histogram.round_estimate(high_edge, h.precision))
+    grid.estimates_are_in_order(low_edge, high_edge, h.precision)
+  }
+}
+
+// Equal histograms give the same round percentile, whatever calls made them.
+pub proof fn equal_histograms_round_alike(a: Histogram, b: Histogram, percent: F64) {
+  require a == b, ranks.is_percent(percent)
+  claim identical(a.round_percentile(percent), b.round_percentile(percent))
+
+  spec rank = ranks.of_percent(percent, a.total) else 0
+  histogram.edges_are_in_order(a, rank, b, rank)
+  histogram.edges_are_in_order(b, rank, a, rank)
 }
 
 proof fn rank_is_in_bucket(

@@ -59,3 +59,20 @@ pub spec fn covers(count: Int, total: Int, percent: F64) -> Bool {
   (digits, exponent) = percent.decimal_digits() else return false
   count * 100 * pow10(-exponent) >= total * digits * pow10(exponent)
 }
+
+// Whether one percent is at most another, as the decimals that they print as.
+pub spec fn is_at_most(lower: F64, higher: F64) -> Bool {
+  (low, low_exponent) = lower.decimal_digits() else return false
+  (high, high_exponent) = higher.decimal_digits() else return false
+  low * pow10(low_exponent) * pow10(-high_exponent)
+    <= high * pow10(high_exponent) * pow10(-low_exponent)
+}
+
+// A higher percent never has a lower rank.
+pub proof fn ranks_are_in_order(lower: F64, low: Int, higher: F64, high: Int, total: Int) {
+  require total >= 0, is_at_most(lower, higher)
+  require is_nearest_rank(low, lower, total), is_nearest_rank(high, higher, total)
+  claim low <= high
+
+  prove covers(high, total, lower)
+}

@@ -69,6 +69,15 @@ pub proof fn midpoint_is_an_estimate(bits: Bits, precision: Precision) {
   }
 }
 
+// A lower bucket's estimates are all below a higher one's.
+pub proof fn estimates_are_in_order(a: Bits, b: Bits, precision: Precision) {
+  require is_edge(a, precision), is_edge(b, precision)
+  claim if a < b { estimates(a, precision).1 < estimates(b, precision).0 }
+
+  edges_surround(b, precision)
+  if lower_edge(b, precision) < a < b { same_bucket(b, a, precision) }
+}
+
 // The floats in a bucket are evenly spaced.
 proof fn gap_is_shared(a: Bits, b: Bits, precision: Precision) {
   require lower_edge(a, precision) < b <= upper_edge(a, precision)

@@ -46,6 +46,18 @@ internal proof fn all_counts_add_up(whole: Histogram, a: Histogram, b: Histogram
   }
 }
 
+// A higher rank is never in a lower bucket, of one histogram or of two that are equal.
+internal proof fn edges_are_in_order(a: Histogram, low: Int, b: Histogram, high: Int) {
+  require a == b, low <= high
+  claim if a.edge_at_rank(low) is some(lower) and b.edge_at_rank(high) is some(higher) {
+    lower <= higher
+  }
+
+  if b.edge_at_rank(high) is some(higher) {
+    counts_add_up(a, b, Histogram.empty(a.precision), higher)
+  }
+}
+
 internal proof fn same_counts_are_equal(a: Histogram, b: Histogram) {
   require a.precision == b.precision, a.total == b.total
   require every edge: Bits { a.count_in(edge) == b.count_in(edge) }
