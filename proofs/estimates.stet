@@ -14,7 +14,6 @@ pub proof fn estimate_is_within_error(
   claim estimate < infinity and upper_edge(estimate, precision) == upper_edge(bits, precision)
   claim is_within_error(estimate, sample, precision)
 
-  edges_surround(bits, precision)
   edges_surround(sample, precision)
   if bits > 0 {
     spec first = lower_edge(bits, precision) + 1
@@ -22,11 +21,11 @@ pub proof fn estimate_is_within_error(
     same_bucket(bits, upper_edge(bits, precision), precision)
     same_bucket(sample, upper_edge(bits, precision), precision)
     same_bucket(bits, estimate, precision)
+
+    // The estimate is near enough to both ends of the bucket, and the sample is between them.
     prove first <= sample <= last
     gap_is_shared(bits, first, precision)
     gap_is_shared(bits, last, precision)
-    gap_is_shared(bits, sample, precision)
-    gap_is_shared(bits, estimate, precision)
     bucket_is_narrow(bits, precision)
     leeway_grows_slowly(first, sample, precision)
     leeway_grows_slowly(sample, last, precision)
@@ -46,7 +45,6 @@ pub proof fn no_estimate_is_left_out(estimate: Bits, bits: Bits, precision: Prec
 
   gap_is_shared(bits, first, precision)
   gap_is_shared(bits, last, precision)
-  gap_is_shared(bits, estimate, precision)
   leeway_is_the_error(estimate, first, precision)
   leeway_is_the_error(estimate, last, precision)
 }
@@ -59,8 +57,6 @@ pub proof fn midpoint_is_an_estimate(bits: Bits, precision: Precision) {
   if bits > 0 {
     spec first = lower_edge(bits, precision) + 1
     spec last = min(upper_edge(bits, precision), infinity - 1)
-    edges_surround(bits, precision)
-    midpoint_is_in_bucket(bits, precision)
     same_bucket(bits, first, precision)
     same_bucket(bits, last, precision)
     midpoint_is_within_error(first, precision)
@@ -74,7 +70,6 @@ pub proof fn estimates_are_in_order(a: Bits, b: Bits, precision: Precision) {
   require is_edge(a, precision), is_edge(b, precision)
   claim if a < b { estimates(a, precision).1 < estimates(b, precision).0 }
 
-  edges_surround(b, precision)
   if lower_edge(b, precision) < a < b { same_bucket(b, a, precision) }
 }
 
@@ -100,7 +95,6 @@ proof fn leeway_is_the_error(estimate: Bits, sample: Bits, precision: Precision)
     == ((estimate - sample).abs() <= leeway(sample, precision))
 
   exact_is_significand_times_gap(estimate)
-  exact_is_significand_times_gap(sample)
   spec gap = 1 << gap_doublings(sample)
   prove (exact(estimate) - exact(sample)).abs() == (estimate - sample).abs() * gap
   gap_cancels((estimate - sample).abs(), significand(sample), gap, 2 << precision)
