@@ -30,6 +30,7 @@ demo/main.stet is a longer example, which combines the latencies of three server
 | `Histogram.new(error)` | Makes an empty histogram. The error is at least 0 and less than 1. |
 | `record(value, times = 1)` | Records any finite F64 that isn't negative. |
 | `percentile(percent)` | Estimates the sample at rank ceil(percent × total / 100), for a percent from 0 to 100, where 0 gives the smallest. It's none if there are no samples. |
+| `round_percentile(percent)` | Estimates the same sample in round numbers, such as 0.0124 in place of 0.01239013671875. |
 | `value_at_rank(rank)` | Estimates the sample at a rank from 1 to `total`. It's none for any other rank. |
 | `count_at_most(limit)` | Brackets the number of samples that are at most `limit`. At a bucket's edge, `low` equals `high`. |
 | `merge(other)` | Adds the samples of another histogram. |
@@ -39,6 +40,26 @@ demo/main.stet is a longer example, which combines the latencies of three server
 | `total`, `zero_count()`, `relative_error()` | The number of samples, the number of zeros, and the error that's kept to. |
 
 A call that's refused fails with a `Refusal`, and changes nothing. That includes one that would take `total` past the largest Int. To send a histogram to another machine, write it with `json.encode` or `bytes.encode`. Neither has a checksum, so damage that leaves a valid histogram, such as a changed count, isn't noticed.
+
+## Round numbers
+`percentile` gives a bucket's midpoint, most of whose digits mean nothing. For a report or an alert, `round_percentile` gives a round number from the same bucket. It's an ordinary F64.
+
+```stet
+import scope/histogram { Histogram }
+
+fn main() {
+  var seconds = Histogram.new(0.01)
+  for sample in [0.0, 0.0124, 0.437, 6853.0] { seconds.record(sample) }
+
+  if seconds.percentile(50.0) is some(plain) { Console.print("{plain}") }  // 0.01239013671875
+  if seconds.round_percentile(50.0) is some(round) { Console.print("{round}") }  // 0.0124
+  if seconds.round_percentile(100.0) is some(round) { Console.print("{round}") }  // 6900
+}
+```
+
+It's the number that prints with the fewest significant digits, of those in the bucket that are within `relative_error()` of every sample that the bucket could hold. Zeros at either end don't count. Of several, it's the one whose decimal is nearest to the midpoint, and then the lower. Zero stays 0, and a bucket that can hold only one value gives that value.
+
+So a round percentile is within your error too, and a round sample doesn't always come back as itself. At 1%, a sample of 70 gives 69.5, because its bucket could also hold 69.01, and 70 is 1.4% from that.
 
 ## A rolling window
 A `Window` keeps a histogram for each recent slot of time. This finds the 99th percentile of the last five minutes, over two machines, with times in seconds.
@@ -105,6 +126,8 @@ Only the buckets that have samples are stored, in a hash map. So the range and t
 | 0.001 | 10,193 | 10 ns | 0.1 ms | 0.1 ms |
 | 0.00001 | 1,303,211 | 130 ns | 20 ms | 60 ms |
 
+`round_percentile` takes about 0.2 µs more than `percentile`, or about 1 µs for tiny or enormous samples at a very small error.
+
 A window stores only the slots that have samples, in a sorted map, which gives its spare room back once more than half of them are gone. So a move costs only what it drops, however far it goes. These times are from bench/window.stet, with a sample in every slot:
 
 | Slots | `move_to` and `record` | `histogram` | `merge` |
@@ -116,6 +139,7 @@ A window stores only the slots that have samples, in a sorted map, which gives i
 ## What's proved
 These hold for every sample, from the smallest subnormal float to the largest finite one, and at every precision. The laws are in proved.stet, and those about where the edges are in proofs/spacing.stet.
 - **Percentiles.** Every percentile is finite, and within the error that you chose of the sample that sorting puts at its rank. That rank is exactly the one in the table above, for any total. The value at each rank is within the error too.
+- **Round percentiles** are finite, in the same bucket as that sample, and within your error of it. A higher percent never gives a lower one, and equal histograms give the same one. They're refused, or none, just when a plain percentile is.
 - **Merging** shards of equal precision, in any order, gives exactly the histogram of all their samples.
 - **Subtracting** a shard undoes merging it, and subtracting an earlier snapshot leaves the samples since. A subtraction is refused just when the precisions differ or a count would be negative.
 - **Coarsening** to any wider error gives exactly what recording with that error does.
@@ -137,7 +161,8 @@ These hold for every window, at any time up to the largest Int. The laws are in 
 
 ## Where the proofs stop
 - They read a float's bits as IEEE 754 defines them (`exact` in grid.stet), and use exact arithmetic.
-- They take a percent to be the decimal that the standard library's `decimal_digits` gives for it, and show that it's refused just when it has none from 0 to 100. That this is the decimal you wrote, and so that just the floats from 0 to 100 are accepted, is only tested.
+- They take a percent to be the decimal that the standard library's `decimal_digits` gives for it, and show that it's refused just when it has none from 0 to 100. That this is the decimal you wrote, and so that just the floats from 0 to 100 are accepted and that a higher float is a higher percent, is only tested.
+- They don't say that a round percentile is round. That it has the fewest digits, and which of several it is, are only tested, against a slow model in tests/round_model.tests.
 - They limit the number of buckets, and not bytes. It's only tested that nothing else in a histogram grows with the samples, and that after any mix of calls it takes at most four times the bytes that recording its samples would. A window's bytes after it drops or empties slots, and its speed, are only tested too.
 - They end at the written form. Turning it into JSON or bytes and back is only tested, as is refusing input that's cut short or damaged.
 
