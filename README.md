@@ -138,14 +138,14 @@ A window stores only the slots that have samples, in a sorted map, which gives i
 
 ## What's proved
 These hold for every sample, from the smallest subnormal float to the largest finite one, and at every precision. The laws are in proved.stet, and those about where the edges are in proofs/spacing.stet.
-- **Percentiles.** Every percentile is finite, and within the error that you chose of the sample that sorting puts at its rank. That rank is exactly the one in the table above, for any total. The value at each rank is within the error too.
+- **Percentiles.** Every percentile is finite, and within the error that you chose of the sample that sorting puts at its rank. That rank is exactly ceil(percent × total / 100), or 1 for a percent of 0, however large the total is. `value_at_rank` is within the error too.
 - **Round percentiles** are finite, in the same bucket as that sample, and within your error of it. A higher percent never gives a lower one, and equal histograms give the same one. They're refused, or none, just when a plain percentile is.
 - **Merging** shards of equal precision, in any order, gives exactly the histogram of all their samples.
 - **Subtracting** a shard undoes merging it, and subtracting an earlier snapshot leaves the samples since. A subtraction is refused just when the precisions differ or a count would be negative.
 - **Coarsening** to any wider error gives exactly what recording with that error does.
 - **A cumulative count** is exact at a bucket's edge. Between edges, its bracket is the true counts at the edges on either side. Zeros are counted exactly, and the count below zero is exactly 0.
 - **The edges** split each power of two into equal buckets, with each midpoint halfway. Where a power of two has no more floats than it would have buckets, each float has its own.
-- **`buckets()`** lists them lowest first, with no overlap, and leaves out no sample. Each has samples, counts just those between its edges, and has a midpoint that's within your error of them all.
+- **`buckets()`** lists the buckets lowest first, with no overlap, and leaves out no sample. Each has samples, counts just those between its edges, and has a midpoint that's within your error of them all.
 - **Memory.** If your samples are zero or from 2^a to 2^b, and each power of two has n buckets, at most (b − a) × n + 2 buckets are stored. There are never more than there are samples, and one `record` adds at most one.
 - **The written form,** which is the error and a list of midpoints and counts, reads back as the same histogram. A list is accepted just when its error and midpoints are ones that a histogram would write and its total fits in an Int. It may be in any order, and a bucket that's listed twice is added up.
 - **Refusals.** A `record`, `merge` or `subtract` that's refused changes nothing. No call panics, unless memory runs out. A negative `times` never gets that far: it isn't a `Count`, so a guard in your own code panics.
@@ -153,17 +153,18 @@ These hold for every sample, from the smallest subnormal float to the largest fi
 These hold for every window, at any time up to the largest Int. The laws are in proved_rolling.stet.
 - **A window, or a span of it,** gives exactly the histogram of the samples whose times are in it, after any moves, records and merges, in any order.
 - **Only a move moves it,** and then to just the slot of the time that you gave, if that's later.
-- **Subtracting** a window that was merged is never refused and undoes the merge, even after moves, records and other merges.
-- **Coarsening** gives exactly the window that those settings would have, for the same samples and the same latest time.
+- **Subtracting** a window that you merged is never refused and undoes the merge, even if yours has since moved, recorded or merged others. The one that you subtract has to be as it was when you merged it.
+- **Coarsening** gives exactly the window that the new settings would have given, for the same moves and the samples that this one accepted. A sample that was refused as too new stays out, even if the wider slot covers its time.
 - **The written form** reads back as an equal window, and two are equal just when their settings, newest slots and counts in every slot are. It's accepted just when it has a window's settings, slots that such a window keeps, buckets that a histogram would write, and a total that fits.
 - **No empty or dropped slot is stored.**
-- **Refusals.** Each call is refused in just the cases above, and then changes nothing in any slot. Nothing in the window's own code panics. The standard library's sorted map would at 2^48 slots that have samples, which is more than memory holds.
+- **Refusals.** Each call is refused in just the cases under "A rolling window", and then changes nothing in any slot. Nothing in the window's own code panics.
 
 ## Where the proofs stop
 - They read a float's bits as IEEE 754 defines them (`exact` in grid.stet), and use exact arithmetic.
-- They take a percent to be the decimal that the standard library's `decimal_digits` gives for it, and show that it's refused just when it has none from 0 to 100. That this is the decimal you wrote, and so that just the floats from 0 to 100 are accepted and that a higher float is a higher percent, is only tested.
+- They rely on the standard library's `decimal_digits` to turn a percent into a decimal. It's only tested that this gives the decimal that you wrote. Three rules depend on it: which rank a percent has, that just the percents from 0 to 100 are accepted, and that a higher one never gives a lower answer.
 - They don't say that a round percentile is round. That it has the fewest digits, and which of several it is, are only tested, against a slow model in tests/round_model.tests.
 - They limit the number of buckets, and not bytes. It's only tested that nothing else in a histogram grows with the samples, and that after any mix of calls it takes at most four times the bytes that recording its samples would. A window's bytes after it drops or empties slots, and its speed, are only tested too.
-- They end at the written form. Turning it into JSON or bytes and back is only tested, as is refusing input that's cut short or damaged.
+- They end at the written form. Turning it into JSON or bytes and back is only tested, as is refusing input that's cut short or malformed. Damage that leaves a valid histogram or window isn't noticed.
+- They don't rule out a panic in the standard library's sorted map, which holds a window's slots. It would panic at 2^48 slots that have samples, which is more than memory holds.
 
 Which `Refusal` a call fails with, and its message, are only tested too. tests/model.tests also runs mixes of calls against a sorted list, with buckets that are worked out another way, and tests/window_model.tests does the same for a window, against a list of samples and their times.
