@@ -82,6 +82,26 @@ pub fn subtract_window(edit w: Window, samples: [Timed], other: Window, added: [
   proof slots_add_up(before, w, other)
 }
 
+// Replacing a report that was merged never takes away the other machines' samples. Beside those,
+// the window has the new report's, or still the last one's if it's refused. So a refusal leaves
+// just what the next try requires.
+pub fn replace_report(
+  edit w: Window,
+  others: [Timed],
+  last: Window,
+  in_last: [Timed],
+  next: Window,
+  in_next: [Timed],
+) {
+  proved require has_seen(w, others + in_last), has_seen(last, in_last), has_seen(next, in_next)
+  proved require w.fits(last)
+  claim has_seen(w, if succeeds { others + in_next } else { others + in_last })
+
+  // This is the way that README.md shows.
+  subtract_window(edit w, others, last, in_last)
+  merge_window(edit w, others, next, in_next)
+}
+
 spec fn values_in(samples: [Timed], width: Positive, slot: Int) -> [Sample] {
   samples.filter(sample => sample.time / width == slot).map(sample => sample.value)
 }
