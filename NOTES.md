@@ -18,6 +18,8 @@
 12. A window's empty and dropped slots take no memory.
 13. A higher percent never gives a lower round percentile.
 14. Equal histograms give the same round percentile.
+15. Replacing a report gives exactly what subtracting the last and merging the new would, or it's refused and changes nothing in any slot.
+16. Replacing a report that I merged never takes away another machine's samples, however often it was refused first.
 
 ## Other rules
 - A percentile is by nearest rank, and nothing is interpolated. A cumulative count includes its limit. Nothing that's sent has a checksum. A negative repeat count is the caller's mistake, and not a refusal.

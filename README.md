@@ -87,8 +87,7 @@ fn main() {
   a.move_to(1050)
   a.record(30.0, time: 1050)
   fleet.move_to(1050)
-  fleet.subtract(last_report)
-  fleet.merge(a)
+  fleet.replace(last_report, a)
   Console.print("{fleet.total} since {fleet.oldest_start()}")  // 99 since 760
 }
 ```
@@ -104,13 +103,16 @@ Times are whole numbers from 0 up, in your own unit, and no clock is read. Slot 
 | `span(from, to)` | Returns one of the samples from `from` up to, but not including, `to`. Both are starts of slots, and `from` is from `oldest_start()` to `to`. Slots after the newest count as empty. |
 | `merge(other)` | Adds another window's samples, slot by slot, leaving out its slots that are too old for this one. It has to have the same settings, and its newest slot can't be later than this one's. |
 | `subtract(other)` | Takes them away on the same terms, unless a count in any slot would become negative. |
+| `replace(last, next)` | Subtracts a machine's last report and merges its next, in one step. It's refused just when one of those would be, in that order, and with that refusal. |
 | `coarsened(error, slot_width, slot_count)` | Returns a copy with the same or a wider error, and a width that's a whole multiple of this one's. It's refused if it would keep a time before `oldest_start()`. |
 | `total`, `oldest_start()`, `newest_start()` | The number of samples, and when the oldest and the newest kept slots start. |
 | `relative_error()`, `slot_width`, `slot_count` | The settings. |
 
 A call that's refused changes nothing. It fails with a `histogram.Refusal` where a histogram would have, as for a NaN or a `total` past the largest Int, and otherwise with a `rolling.Refusal`. A window is sent as a histogram is, by `json.encode` or `bytes.encode`.
 
-When a machine restarts, its next report no longer has its earlier samples. So don't subtract its last report from before the restart, and those samples will stay until their slots are dropped.
+Replace a report with `replace`, and not with `subtract` and then `merge`. If it's refused, as when the machine's clock has reached a slot that yours hasn't, nothing changes and you can try again. The last report is the last one that was accepted, so keep it until another is. A window can't tell whose samples are whose, so giving it any other could take away another machine's.
+
+When a machine restarts, its next report no longer has its earlier samples. So `merge` that report, and don't replace the last one from before the restart. Those samples will then stay until their slots are dropped.
 
 ## Precision
 Your error is rounded down to a power of two, so 0.01 becomes 1/128, which splits each power of two into 64 equal buckets. A bucket includes its upper edge, and its samples are estimated by its midpoint. Zero is counted apart, and stays exact. An error of 0 keeps every float apart.
@@ -154,6 +156,7 @@ These hold for every window, at any time up to the largest Int. The laws are in 
 - **A window, or a span of it,** gives exactly the histogram of the samples whose times are in it, after any moves, records and merges, in any order.
 - **Only a move moves it,** and then to just the slot of the time that you gave, if that's later.
 - **Subtracting** a window that you merged is never refused and undoes the merge, even if yours has since moved, recorded or merged others. The one that you subtract has to be as it was when you merged it.
+- **Replacing** a report that you merged never takes away another machine's samples, however often it was refused first. The last report has to be as it was when it was accepted.
 - **Coarsening** gives exactly the window that the new settings would have given, for the same moves and the samples that this one accepted. A sample that was refused as too new stays out, even if the wider slot covers its time.
 - **The written form** reads back as an equal window, and two are equal just when their settings, newest slots and counts in every slot are. It's accepted just when it has a window's settings, slots that such a window keeps, buckets that a histogram would write, and a total that fits.
 - **No empty or dropped slot is stored.**

@@ -97,9 +97,12 @@ pub fn replace_report(
   proved require w.fits(last)
   claim has_seen(w, if succeeds { others + in_next } else { others + in_last })
 
-  // This is the way that README.md shows.
-  subtract_window(edit w, others, last, in_last)
-  merge_window(edit w, others, next, in_next)
+  var rest = copy w
+  subtract_window(edit rest, others, last, in_last)
+
+  w.replace(last, next)
+  proof slots_add_up(w, rest, next)
+  proof later_slots_are_empty(next, in_next)
 }
 
 spec fn values_in(samples: [Timed], width: Positive, slot: Int) -> [Sample] {

@@ -331,12 +331,9 @@ pub fn Window.merge(edit self, other: Window) fails Refusal | histogram.Refusal 
     }
   }
 
-  @check_fits(other)
+  @check_can_merge(other, subtracted: 0)
 
-  kept = other.slots_from(@oldest())
-  if total_of(kept) > Int.max_value() - @total { fail histogram.Refusal.too_many_samples }
-
-  for entry in kept {
+  for entry in other.slots_from(@oldest()) {
     invariant every each in _rest.entries() {
       @keeps(each.key)
         and identical(each.value, other.in_slot(each.key))
@@ -354,6 +351,18 @@ pub fn Window.merge(edit self, other: Window) fails Refusal | histogram.Refusal 
     }
 
     @add_to(entry.key, entry.value)
+  }
+}
+
+// Fails unless `other` can be merged, once this many samples have been subtracted.
+fn Window.check_can_merge(self, other: Window, subtracted: Count)
+    fails Refusal | histogram.Refusal {
+  claim succeeds
+    == (@fits(other) and @total - subtracted + other.total_from(@oldest()) <= Int.max_value())
+
+  @check_fits(other)
+  if total_of(other.slots_from(@oldest())) - subtracted > Int.max_value() - @total {
+    fail histogram.Refusal.too_many_samples
   }
 }
 
@@ -397,13 +406,10 @@ fn Window.add_to(edit self, slot: Slot, samples: Histogram) fails histogram.Refu
 // Takes away what `merge` would add. It's refused if any bucket of a slot that's kept has fewer
 // samples here than it has there.
 pub fn Window.subtract(edit self, other: Window) fails Refusal | histogram.Refusal {
-  claim succeeds
-    == (@fits(other) and every slot: Slot {
-      if @keeps(slot) { is_within((old self).in_slot(slot), other.in_slot(slot)) }
-    })
-
+  claim succeeds == (@fits(other) and (old self).has_all(other))
   claim if fails { identical(self, old self) }
   claim @has_settings_of(old self) and @newest == old @newest
+  claim if succeeds { @total == old @total - other.total_from(@oldest()) }
   claim if succeeds {
     every slot: Slot {
       if @keeps(slot) {
@@ -412,15 +418,10 @@ pub fn Window.subtract(edit self, other: Window) fails Refusal | histogram.Refus
     }
   }
 
-  @check_fits(other)
-
   // Every slot is checked before any is changed.
-  kept = other.slots_from(@oldest())
-  if not kept.all((slot, samples) => @has_in(slot, samples)) {
-    fail histogram.Refusal.negative_count
-  }
+  @check_can_subtract(other)
 
-  for entry in kept {
+  for entry in other.slots_from(@oldest()) {
     invariant @has_settings_of(old self) and @newest == old @newest
     invariant is_rising(_rest.entries())
     invariant every each in _rest.entries() {
@@ -430,6 +431,8 @@ pub fn Window.subtract(edit self, other: Window) fails Refusal | histogram.Refus
         and each.value.total > 0
     }
 
+    invariant @total - _rest.entries().sum(each => each.value.total)
+      == old @total - other.total_from(@oldest())
     invariant every slot: Slot {
       if @keeps(slot) and is_done(slot, _rest.entries()) {
         is_sum((old self).in_slot(slot), @in_slot(slot), other.in_slot(slot))
@@ -444,6 +447,16 @@ pub fn Window.subtract(edit self, other: Window) fails Refusal | histogram.Refus
   @give_back_room()
 }
 
+// Fails unless `other` can be subtracted.
+fn Window.check_can_subtract(self, other: Window) fails Refusal | histogram.Refusal {
+  claim succeeds == (@fits(other) and @has_all(other))
+
+  @check_fits(other)
+  if not other.slots_from(@oldest()).all((slot, samples) => @has_in(slot, samples)) {
+    fail histogram.Refusal.negative_count
+  }
+}
+
 // Whether these samples can be taken from one slot.
 fn Window.has_in(self, slot: Slot, samples: Histogram) -> Bool {
   claim if samples.total > 0 { result == is_within(@in_slot(slot), samples) }
@@ -454,6 +467,7 @@ fn Window.has_in(self, slot: Slot, samples: Histogram) -> Bool {
 fn Window.take_from(edit self, slot: Slot, samples: Histogram) {
   proved require samples.precision == @precision, @has_in(slot, samples)
   claim @has_settings_of(old self) and @newest == old @newest
+  claim @total == old @total - samples.total
   claim is_sum((old self).in_slot(slot), @in_slot(slot), samples)
   claim every other: Slot {
     if other != slot { identical(@in_slot(other), (old self).in_slot(other)) }
@@ -480,7 +494,7 @@ fn Window.take_from(edit self, slot: Slot, samples: Histogram) {
 // A sorted map keeps some of the room of the entries that it loses. Building it again visits all
 // the rest, so that waits until more than half are gone.
 fn Window.give_back_room(edit self) {
-  claim @has_settings_of(old self) and @newest == old @newest
+  claim @has_settings_of(old self) and @newest == old @newest and @total == old @total
   claim every slot: Slot { identical(@in_slot(slot), (old self).in_slot(slot)) }
 
   if @slots.size * 2 >= @room { return }
@@ -502,6 +516,37 @@ fn Window.give_back_room(edit self) {
   }
 
   @room = @slots.size
+}
+
+// Subtracts a machine's last report and merges its next, in one step. If either would be refused,
+// this fails with the first refusal and changes nothing, so it can be tried again. `last` has to be
+// the last report that was accepted, since a window can't tell whose samples are whose.
+pub fn Window.replace(edit self, last: Window, next: Window) fails Refusal | histogram.Refusal {
+  claim succeeds
+    == (@fits(last)
+      and (old self).has_all(last)
+      and @fits(next)
+      and old @total - last.total_from(@oldest()) + next.total_from(@oldest()) <= Int.max_value())
+  claim if fails { identical(self, old self) }
+  claim @has_settings_of(old self) and @newest == old @newest
+  claim if succeeds {
+    every slot: Slot {
+      every edge: Bits {
+        if @keeps(slot) {
+          @in_slot(slot).count_in(edge)
+            == (old self).in_slot(slot).count_in(edge)
+              - last.in_slot(slot).count_in(edge)
+              + next.in_slot(slot).count_in(edge)
+        }
+      }
+    }
+  }
+
+  @check_can_subtract(last)
+  @check_can_merge(next, subtracted: total_of(last.slots_from(@oldest())))
+
+  @subtract(last) catch _ { never }
+  @merge(next) catch _ { never }
 }
 
 // Fails unless `other` can be merged into this window, or subtracted from it, slot by slot.
@@ -656,6 +701,13 @@ internal spec fn Window.has_settings_of(self, other: Window) -> Bool {
 // Whether `other` can be lined up with this window, to be merged or subtracted.
 internal spec fn Window.fits(self, other: Window) -> Bool {
   @has_settings_of(other) and other.newest <= @newest
+}
+
+// Whether each slot that's kept has at least the samples here that it has in `other`.
+internal spec fn Window.has_all(self, other: Window) -> Bool {
+  every slot: Slot {
+    if @keeps(slot) { is_within(@in_slot(slot), other.in_slot(slot)) }
+  }
 }
 
 // Whether each bucket of `whole` has the samples that it has in `a` and in `b`.
