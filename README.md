@@ -130,7 +130,7 @@ Only the buckets that have samples are stored, in a hash map. So the range and t
 
 `round_percentile` takes about 0.2 µs more than `percentile`, or about 1 µs for tiny or enormous samples at a very small error.
 
-A window stores only the slots that have samples, in a sorted map, which gives its spare room back once more than half of them are gone. So a move costs only what it drops, however far it goes. These times are from bench/window.stet, with a sample in every slot:
+A window stores only the slots that have samples, in a sorted map, which gives its spare room back once more than half of them are gone. So a move costs only what it drops, however far it goes. The cost of `merge`, `subtract` and `replace` follows the size of the reports, and not of your window. These times are from bench/window.stet, with a sample in every slot:
 
 | Slots | `move_to` and `record` | `histogram` | `merge` |
 |-:|-:|-:|-:|
@@ -156,7 +156,7 @@ These hold for every window, at any time up to the largest Int. The laws are in 
 - **A window, or a span of it,** gives exactly the histogram of the samples whose times are in it, after any moves, records and merges, in any order.
 - **Only a move moves it,** and then to just the slot of the time that you gave, if that's later.
 - **Subtracting** a window that you merged is never refused and undoes the merge, even if yours has since moved, recorded or merged others. The one that you subtract has to be as it was when you merged it.
-- **Replacing** a report that you merged never takes away another machine's samples, however often it was refused first. The last report has to be as it was when it was accepted.
+- **Replacing** a report gives exactly what subtracting the last and then merging the next would, and is refused just when one of those would be. Replacing one that you merged never takes away another machine's samples, however often it was refused first. The last report has to be as it was when it was accepted.
 - **Coarsening** gives exactly the window that the new settings would have given, for the same moves and the samples that this one accepted. A sample that was refused as too new stays out, even if the wider slot covers its time.
 - **The written form** reads back as an equal window, and two are equal just when their settings, newest slots and counts in every slot are. It's accepted just when it has a window's settings, slots that such a window keeps, buckets that a histogram would write, and a total that fits.
 - **No empty or dropped slot is stored.**

@@ -201,6 +201,26 @@ pub fn subtracting_undoes_merging_window(w: Window, other: Window, time: Int) ->
   changed == unchanged
 }
 
+// Replacing a report gives just what subtracting the last and then merging the next does. If either
+// of those is refused, so is the replacement, and it changes nothing.
+pub fn replacing_is_subtracting_then_merging(w: Window, last: Window, next: Window) -> Bool {
+  claim result
+
+  var at_once = copy w, in_turn = copy w, is_refused = false
+  at_once.replace(last, next) catch _ { is_refused = true }
+  in_turn.subtract(last) catch _ { return is_refused and at_once == w }
+  in_turn.merge(next) catch _ { return is_refused and at_once == w }
+  prove every slot: Slot {
+    if w.keeps(slot) { at_once.in_slot(slot) == in_turn.in_slot(slot) }
+  } by {
+    if w.keeps(slot) {
+      same_buckets_are_equal(at_once.in_slot(slot), in_turn.in_slot(slot))
+    }
+  }
+
+  not is_refused and at_once == in_turn
+}
+
 proof fn same_buckets_are_equal(a: Histogram, b: Histogram) {
   require a.precision == b.precision, every edge: Bits { a.count_in(edge) == b.count_in(edge) }
   claim a == b

@@ -41,6 +41,11 @@ fn main() {
       "{window.total}"
     })
 
+    timed("replace", () => {
+      window.replace(late, late)
+      "{window.total}"
+    })
+
     timed("subtract", () => {
       window.subtract(late)
       "{window.total}"

@@ -107,6 +107,28 @@ test "a small report or a short span stays cheap with many slots" {
   expect steps_to_collect(each(4095, 4096, 50_000)) <= 3 * steps_to_collect(100)
 }
 
+// The steps that it takes to replace a small report, and to refuse to. One report has a slot to
+// itself, which the other empties.
+fn steps_to_replace(count: u16) -> Int {
+  var window = busy(count, 1)
+  first = filled(Window.new(0.01, 1, count), 1, [(5.0, 0)])
+  second = filled(Window.new(0.01, 1, count), 1, [(5.0, 1)])
+  ahead = filled(second, count, [])
+  window.merge(first)
+  before = steps_so_far()
+  for _ in 0..100 {
+    expect window.replace(first, ahead) fails :later_window
+    window.replace(first, second)
+    window.replace(second, first)
+  }
+
+  steps_so_far() - before
+}
+
+test "replacing a small report stays cheap with many slots" {
+  expect steps_to_replace(each(4095, 4096, 50_000)) <= 3 * steps_to_replace(100)
+}
+
 test "a day of one-second slots rolls on through a million seconds" {
   var window = Window.new(0.01, 1, 86_400)
   for time in 0..1_000_000 {

@@ -34,6 +34,8 @@ type Step =
   | merge(Report)
   | subtract(Report)
   | subtract_earlier_report(u8)
+  | replace(Report, Report)
+  | replace_earlier_report(u8, Report)
   | coarsen(Accuracy, Few, Few)
   | send
 
@@ -122,6 +124,13 @@ test "any mix of calls agrees with a list of samples and their times" (
       :subtract_earlier_report(at) => if not merged.is_empty() {
         subtract(edit window, edit model, merged.remove(Int(at) % merged.size))
       }
+      :replace(last, next) =>
+        _ = replace_report(edit window, edit model, model.of_report(last), model.of_report(next))
+      :replace_earlier_report(at, report) => if not merged.is_empty() {
+        edit last = merged[Int(at) % merged.size]
+        next = model.of_report(report)
+        if replace_report(edit window, edit model, last, next) { last = next }
+      }
       :coarsen(wanted, wanted_width, wanted_count) => {
         coarse = Model { ..model, error: wanted.error, width: wanted_width, count: wanted_count }
         coarsen(edit window, edit model, coarse)
@@ -160,6 +169,29 @@ fn subtract(edit window: Window, edit model: Model, other: Model) {
   } else {
     expect window.subtract(other.window()) fails :negative_count
   }
+}
+
+// Returns whether it was accepted. `next` has the model's settings.
+fn replace_report(edit window: Window, edit model: Model, last: Model, next: Model) -> Bool {
+  if last.error != model.error {
+    expect window.replace(last.window(), next.window()) fails :different_precisions
+  } else if last.width != model.width or last.count != model.count {
+    expect window.replace(last.window(), next.window()) fails :different_slots
+  } else if last.end() > model.end() {
+    expect window.replace(last.window(), next.window()) fails :later_window
+  } else if model.without(last.samples) is some(left) {
+    if next.end() <= model.end() {
+      window.replace(last.window(), next.window())
+      model.samples = left + next.samples.filter(sample => sample.1 >= model.beginning())
+      return true
+    }
+
+    expect window.replace(last.window(), next.window()) fails :later_window
+  } else {
+    expect window.replace(last.window(), next.window()) fails :negative_count
+  }
+
+  false
 }
 
 fn coarsen(edit window: Window, edit model: Model, coarse: Model) {
