@@ -1,3 +1,4 @@
+import histogram
 import histogram/rolling { Refusal, Window }
 import ./windows { exactly, filled, window_at }
 
@@ -103,4 +104,16 @@ test "each of a window's refusals has its own message" {
     == "a coarser width has to be a whole multiple of the window's, but got 15"
   expect "{Refusal.reaches_too_far_back}"
     == "the coarser window would keep times that this one has dropped"
+}
+
+// A window can't tell whose clock is wrong, and a move can't be undone. A histogram's refusal may
+// advise coarsening, since that only makes a copy.
+test "a window's own refusals only say what was wrong, and no refusal suggests a move" (
+  own: Refusal,
+  passed_on: histogram.Refusal,
+) {
+  // All that may follow the fault is the value that caused it.
+  (_, rest) = "{own}".cut(',')
+  if rest is some(clause) { expect clause.starts_with(" but got ") }
+  expect not "{own} {passed_on}".words().any(word => word is "move" | "moving" | "move_to")
 }
