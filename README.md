@@ -39,6 +39,8 @@ demo/main.stet is a longer example, which combines the latencies of three server
 | `buckets()` | Lists the edges, midpoint and count of each bucket that has samples. |
 | `total`, `zero_count()`, `relative_error()` | The number of samples, the number of zeros, and the error that's kept to. |
 
+A percent is read as the decimal that it prints as, so percentile 99.9 of 1,000 samples is rank 999. But one that you work out can land a rank higher than you meant: 0.55 × 100 prints as 55.00000000000001, so it's rank 56 of 100.
+
 A call that's refused fails with a `Refusal`, and changes nothing. That includes one that would take `total` past the largest Int. To send a histogram to another machine, write it with `json.encode` or `bytes.encode`. Neither has a checksum, so damage that leaves a valid histogram, such as a changed count, isn't noticed.
 
 ## Round numbers
@@ -92,7 +94,9 @@ fn main() {
 }
 ```
 
-Times are whole numbers from 0 up, in your own unit, and no clock is read. Slot k runs from k × `slot_width` up to, but not including, the start of the next. A window keeps its newest slot and those just before it, up to `slot_count`. Only `move_to` moves it, so one machine's wrong clock can't wipe out everyone's samples.
+Times are whole numbers from 0 up, in your own unit, and no clock is read. Slot k runs from k × `slot_width` up to, but not including, the start of the next. A window keeps its newest slot and those just before it, up to `slot_count`. Only `move_to` moves it, so another machine's wrong clock can't wipe out everyone's samples.
+
+Move only by your own clock, and never to a report's time. A window can't tell a wrong move from a long silence, so a move that's far ahead drops every sample, and current ones are then refused as too old. A move can't be undone, and after a wrong one you need a new window.
 
 | Call | What it does |
 |-|-|
@@ -138,6 +142,8 @@ A window stores only the slots that have samples, in a sorted map, which gives i
 | 86,400 | 140 ns | 2 ms | 13 ms |
 | 1,000,000 | 170 ns | 20 ms | 150 ms |
 
+Memory may come back only in part when the slots that are left are scattered. If 86,400 slots of width 1 each have one sample, and you subtract all but every 1,000th, the 87 that are left hold about 840 KB, where recording just those takes 18 KB.
+
 ## What's proved
 These hold for every sample, from the smallest subnormal float to the largest finite one, and at every precision. The laws are in proved.stet, and those about where the edges are in proofs/spacing.stet.
 - **Percentiles.** Every percentile is finite, and within the error that you chose of the sample that sorting puts at its rank. That rank is exactly ceil(percent × total / 100), or 1 for a percent of 0, however large the total is. `value_at_rank` is within the error too.
@@ -166,7 +172,7 @@ These hold for every window, at any time up to the largest Int. The laws are in 
 - They read a float's bits as IEEE 754 defines them (`exact` in grid.stet), and use exact arithmetic.
 - They rely on the standard library's `decimal_digits` to turn a percent into a decimal. It's only tested that this gives the decimal that you wrote. Three rules depend on it: which rank a percent has, that just the percents from 0 to 100 are accepted, and that a higher one never gives a lower answer.
 - They don't say that a round percentile is round. That it has the fewest digits, and which of several it is, are only tested, against a slow model in tests/round_model.tests.
-- They limit the number of buckets, and not bytes. It's only tested that nothing else in a histogram grows with the samples, and that after any mix of calls it takes at most four times the bytes that recording its samples would. A window's bytes after it drops or empties slots, and its speed, are only tested too.
+- They limit the number of buckets, and not bytes. It's only tested that nothing else in a histogram grows with the samples, and that after any mix of calls it takes at most four times the bytes that recording its samples would. A window's bytes after it drops or empties a run of slots, and its speed, are only tested too.
 - They end at the written form. Turning it into JSON or bytes and back is only tested, as is refusing input that's cut short or malformed. Damage that leaves a valid histogram or window isn't noticed.
 - They don't rule out a panic in the standard library's sorted map, which holds a window's slots. It would panic at 2^48 slots that have samples, which is more than memory holds.
 

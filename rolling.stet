@@ -105,11 +105,11 @@ pub Refusal is Shown {
       :invalid_slot_width(width) => "a slot's width has to be at least 1, but got {width}"
       :invalid_slot_count(count) => "a window has to have at least 1 slot, but got {count}"
       :too_old(time) => "time {time} is before the window's oldest slot"
-      :too_new(time) => "time {time} is after the window's newest slot, so move the window first"
+      :too_new(time) => "time {time} is after the window's newest slot"
       :not_a_slot_start(time) => "a span has to begin and end where a slot starts, but got {time}"
       :backwards_span => "a span can't end before it begins"
       :different_slots => "the windows differ in the width or the number of their slots"
-      :later_window => "the other window has moved further, so move this one first"
+      :later_window => "the other window has moved further than this one"
       :not_a_multiple(width) =>
         "a coarser width has to be a whole multiple of the window's, but got {width}"
       :reaches_too_far_back => "the coarser window would keep times that this one has dropped"
@@ -153,7 +153,8 @@ pub fn Window.newest_start(self) -> Int { @newest * @slot_width }
 internal fn Window.oldest(self) -> Slot { max(@newest - (@slot_count - 1), 0) }
 
 // If this time is in a later slot, makes that the newest, and drops the slots that are then too
-// old. Any other time changes nothing.
+// old. Any other time changes nothing. A move can't be undone, so move only by your own clock, and
+// never to a report's time.
 pub fn Window.move_to(edit self, time: Int) {
   claim @has_settings_of(old self)
   claim if time < (old @newest + 1) * @slot_width {

@@ -92,14 +92,13 @@ test "each of a window's refusals has its own message" {
   expect "{Refusal.invalid_slot_width(0)}" == "a slot's width has to be at least 1, but got 0"
   expect "{Refusal.invalid_slot_count(-1)}" == "a window has to have at least 1 slot, but got -1"
   expect "{Refusal.too_old(9)}" == "time 9 is before the window's oldest slot"
-  expect "{Refusal.too_new(40)}"
-    == "time 40 is after the window's newest slot, so move the window first"
+  expect "{Refusal.too_new(40)}" == "time 40 is after the window's newest slot"
   expect "{Refusal.not_a_slot_start(15)}"
     == "a span has to begin and end where a slot starts, but got 15"
   expect "{Refusal.backwards_span}" == "a span can't end before it begins"
   expect "{Refusal.different_slots}"
     == "the windows differ in the width or the number of their slots"
-  expect "{Refusal.later_window}" == "the other window has moved further, so move this one first"
+  expect "{Refusal.later_window}" == "the other window has moved further than this one"
   expect "{Refusal.not_a_multiple(15)}"
     == "a coarser width has to be a whole multiple of the window's, but got 15"
   expect "{Refusal.reaches_too_far_back}"
