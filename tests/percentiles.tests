@@ -37,6 +37,13 @@ test "percentile 99.9 of a thousand samples leaves out the one outlier" {
   expect is_within(recorded.percentile(99.91), 1e9, 0.01)
 }
 
+test "a percent that's worked out from a fraction is the decimal that it prints as" {
+  recorded = histogram_of(List.filled_by(100, at => F64(at + 1)), 0.0)
+  percent = F64(0.55) * 100.0
+  expect "{percent}" == "55.00000000000001"
+  expect recorded.percentile(percent) == 56.0 and recorded.percentile(55.0) == 55.0
+}
+
 test "one sample in the largest total can be told from the rest" {
   var recorded = Histogram.new(0.01)
   recorded.record(0.0, times: Int.max_value() - 1)
