@@ -118,6 +118,8 @@ Replace a report with `replace`, and not with `subtract` and then `merge`. If it
 
 When a machine restarts, its next report no longer has its earlier samples. So `merge` that report, and don't replace the last one from before the restart. Those samples will then stay until their slots are dropped.
 
+If your program ran `stet accept` on a saved window before this package had `replace`, `stet check` reports `old-bytes` when you upgrade. The written form is the same, so don't give up your data with `:lost`. Run one `stet accept` with each `:same` that the errors offer, for `Window` and for your own types that hold one.
+
 ## Precision
 Your error is rounded down to a power of two, so 0.01 becomes 1/128, which splits each power of two into 64 equal buckets. A bucket includes its upper edge, and its samples are estimated by its midpoint. Zero is counted apart, and stays exact. An error of 0 keeps every float apart.
 
