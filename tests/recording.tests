@@ -62,6 +62,18 @@ test "a sample that would overflow the total is refused, and changes nothing" {
   expect full == before
 }
 
+test "a full histogram gives any other refusal first, and accepts a sample 0 times" {
+  var full = Histogram.new(0.01)
+  full.record(1.0, times: Int.max_value())
+  expect full.record(F64.nan()) fails :invalid_sample(_)
+  expect full.record(2.0, times: 0) succeeds
+
+  rough = histogram_of([2.0], 0.25)
+  expect full.merge(rough) fails :different_precisions
+  expect full.subtract(rough) fails :different_precisions
+  expect full.total == Int.max_value()
+}
+
 test "the range and the precision limit the buckets, however many samples there are" {
   var recorded = Histogram.new(0.01)
   for n in 1025..=131_072 { recorded.record(F64(n)) }

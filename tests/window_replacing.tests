@@ -1,22 +1,8 @@
 // A collector keeps the latest reports of machines A and B in one window, which is the fleet's.
 import histogram
 import histogram/rolling { Window }
+import ./fleets { empty_at, fleet_at, report_of }
 import ./windows { filled }
-
-fn empty_at(now: Int) -> Window { filled(Window.new(0.01, 10, 30), now, []) }
-
-// A report at time 1000, whose samples all have one value and that time.
-fn report_of(value: F64, times: Int) -> Window {
-  var report = empty_at(1000)
-  report.record(value, 1000, times)
-  report
-}
-
-fn fleet_at(now: Int, reports: [Window]) -> Window {
-  var fleet = empty_at(now)
-  for report in reports { fleet.merge(report) }
-  fleet
-}
 
 test "a report from a clock that's ahead changes nothing, until the fleet has caught up" {
   a = report_of(20.0, 98)
@@ -107,6 +93,47 @@ test "a report can replace itself, and an empty window can be either report" {
   expect fleet.total == 100 and fleet == b
   fleet.replace(empty, a)
   expect fleet.total == 198 and fleet == fleet_at(1000, [a, b])
+}
+
+test "a restarted machine's earlier samples stay until their slot is dropped" {
+  var fleet = fleet_at(1000, [report_of(20.0, 98), report_of(20.0, 100)])
+  var restarted = empty_at(1020)
+  restarted.record(30.0, 1020, times: 5)
+  fleet.move_to(1020)
+  fleet.merge(restarted)
+  expect fleet.total == 203
+
+  last = copy restarted
+  restarted.record(30.0, 1020, times: 2)
+  fleet.replace(last, restarted)
+  expect fleet.total == 205
+
+  fleet.move_to(1299)
+  expect fleet.total == 205
+  fleet.move_to(1300)
+  expect fleet.total == 7
+}
+
+test "the fleet can be merged with itself, be its own last report, and be subtracted from itself" {
+  a = report_of(20.0, 98)
+  var fleet = fleet_at(1000, [a, report_of(20.0, 100)])
+  fleet.merge(fleet)
+  expect fleet.total == 396
+  fleet.replace(fleet, a)
+  expect fleet == a
+  fleet.subtract(fleet)
+  expect fleet == empty_at(1000)
+}
+
+test "a coarsened fleet only replaces reports that are coarsened in the same way" {
+  last = report_of(20.0, 98)
+  next = report_of(30.0, 99)
+  var fleet = fleet_at(1000, [last, report_of(20.0, 100)]).coarsened(0.25, 20, 15)
+  expect fleet.replace(last, next) fails :different_precisions
+
+  fleet.replace(last.coarsened(0.25, 20, 15), next.coarsened(0.25, 20, 15))
+  expect fleet.total == 199
+  expect fleet.histogram().percentile(50.0) == 20.0 and fleet.histogram().percentile(51.0) == 28.0
 }
 
 fn message_of(call: fn() fails rolling.Refusal | histogram.Refusal) -> Text? {

@@ -1,6 +1,6 @@
 import bytes { Bytes }
 import codec
-import histogram { Histogram }
+import histogram { Bracket, Histogram }
 import json { Json }
 import histogram/rolling { Window }
 import ./windows { filled, window_at }
@@ -31,6 +31,21 @@ test "a window reads back from JSON and from bytes" {
 
 test "the JSON lists the slots that have samples, oldest first" {
   expect json.encode(merged()) == merged_json
+}
+
+test "a window counts and sends zeros of either sign as one bucket" {
+  recorded: List<(F64, Int)> = [(-0.0, 0), (4.5, 9), (0.0, 20), (0.0, 20), (7.0, 29)]
+  window = filled(Window.new(0.25, 10, 3), 25, recorded)
+  all = window.histogram()
+  expect all.total == 5 and all.zero_count() == 3
+  expect all.count_at_most(5.0) == Bracket { low: 3, high: 4 }
+  expect all.count_at_most(6.0) == Bracket { low: 4, high: 4 }
+
+  text = `{"relative_error":0.25,"slot_width":10,"slot_count":3,"newest_start":20,"slots":[`
+    + `{"start":0,"buckets":[[0,1],[5,1]]},{"start":20,"buckets":[[0,2],[7,1]]}]}`
+  expect json.encode(window) == text
+  expect json.decode<Window>(text) == window
+  expect json.try_decode<Window>(text + text) is none
 }
 
 test "JSON that no calls could make is refused" {
