@@ -13,7 +13,7 @@ fn memory_of(recorded: Histogram) -> Int {
 type PerPower = Int where 1 <= it <= 16 << 9
 
 // Records zero, 2^lowest, and evenly spaced samples in each of the three powers of two above that.
-fn filled(error: F64, lowest: Int, per_power: PerPower) -> Histogram {
+fn full_range(error: F64, lowest: Int, per_power: PerPower) -> Histogram {
   var recorded = histogram_of([0.0, F64(1).ldexp(lowest)], error)
   for exponent in lowest..lowest + 3 {
     for step in 1..=per_power {
@@ -28,8 +28,8 @@ test "a full range has just the buckets that the limit allows, and more samples 
   precision = each(0..=9)
   lowest = each(-1060, -1024, -1, 40, 1020)
   error = F64(0.5).ldexp(-precision)
-  few = filled(error, lowest, 1 << precision)
-  many = filled(error, lowest, 16 << precision)
+  few = full_range(error, lowest, 1 << precision)
+  many = full_range(error, lowest, 16 << precision)
   expect few.buckets().size == 3 * (1 << precision) + 2
   expect many.buckets().size == few.buckets().size
   expect memory_of(many) == memory_of(few) > memory_of(Histogram.new(error))
@@ -47,16 +47,16 @@ test "recording or merging the same samples again adds no memory" (
   expect memory_of(again) == memory_of(once)
 }
 
-test "a window that moves on keeps nothing of the samples that it has left behind" {
+test "a histogram whose samples keep being replaced keeps nothing of the earlier ones" {
   first = histogram_of([1.0, 1.25, 1.5], 0.01)
-  var window = copy first
+  var recent = copy first
   for exponent in 1..=1000 {
-    earlier = window
-    window.merge(histogram_of([1.0, 1.25, 1.5].map(value => value.ldexp(exponent)), 0.01))
-    window.subtract(earlier)
+    earlier = recent
+    recent.merge(histogram_of([1.0, 1.25, 1.5].map(value => value.ldexp(exponent)), 0.01))
+    recent.subtract(earlier)
   }
 
-  expect memory_of(window) == memory_of(first)
+  expect memory_of(recent) == memory_of(first)
 }
 
 // The bytes that a histogram really takes. `memory_of` leaves out spare room, and this doesn't.
@@ -139,13 +139,14 @@ test "whatever calls made a histogram, it takes about the memory that recording 
   }
 }
 
-// The steps that it takes to move a window of this many buckets on by a hundred.
+// The steps that it takes to add a new bucket and subtract the oldest, a hundred times, in a
+// histogram of this many buckets.
 fn steps_to_slide(size: u16) -> Int {
-  var window = histogram_of(List.filled_by(size, at => F64(at)), 0.0)
+  var recent = histogram_of(List.filled_by(size, at => F64(at)), 0.0)
   before = steps_so_far()
   for at in 0..100 {
-    window.record(F64(at + Int(size)))
-    window.subtract(histogram_of([F64(at)], 0.0))
+    recent.record(F64(at + Int(size)))
+    recent.subtract(histogram_of([F64(at)], 0.0))
   }
 
   steps_so_far() - before

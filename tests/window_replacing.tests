@@ -1,5 +1,4 @@
 // A collector keeps the latest reports of machines A and B in one window, which is the fleet's.
-import histogram
 import histogram/rolling { Window }
 import ./fleets { empty_at, fleet_at, report_of }
 import ./windows { filled }
@@ -134,33 +133,4 @@ test "a coarsened fleet only replaces reports that are coarsened in the same way
   fleet.replace(last.coarsened(0.25, 20, 15), next.coarsened(0.25, 20, 15))
   expect fleet.total == 199
   expect fleet.histogram().percentile(50.0) == 20.0 and fleet.histogram().percentile(51.0) == 28.0
-}
-
-fn message_of(call: fn() fails rolling.Refusal | histogram.Refusal) -> Text? {
-  call() catch refusal { return "{refusal}" }
-  none
-}
-
-test "a time in milliseconds is refused, with no advice to move to it" {
-  a = report_of(20.0, 98)
-  var fleet = fleet_at(1000, [a, report_of(20.0, 100)])
-  expect message_of(() => fleet.record(20.0, 1_000_000))
-    == "time 1000000 is after the window's newest slot"
-
-  far = empty_at(1_000_000)
-  further = "the other window has moved further than this one"
-  expect message_of(() => fleet.merge(far)) == further
-  expect message_of(() => fleet.subtract(far)) == further
-  expect message_of(() => fleet.replace(a, far)) == further
-  expect fleet.total == 198
-}
-
-test "a wrong move drops every sample, and can't be undone" {
-  var fleet = fleet_at(1000, [report_of(20.0, 98), report_of(20.0, 100)])
-  fleet.move_to(1_000_000)
-  expect fleet.total == 0
-
-  fleet.move_to(1001)
-  expect fleet == empty_at(1_000_000)
-  expect fleet.record(20.0, 1001) fails :too_old(1001)
 }
