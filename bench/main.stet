@@ -1,12 +1,7 @@
 // Times each call on ten million samples that span six orders of magnitude.
 import histogram { Histogram }
 import random
-
-fn timed<E>(title: Str, work: fn() -> Text fails E) fails E {
-  start = Clock.monotonic()
-  answer = work()
-  Console.print("  {title}: {Clock.monotonic() - start} ({answer})")
-}
+import ./timing { timed }
 
 fn main() {
   var rng = random.new(1)

@@ -3,12 +3,7 @@ import bytes
 import json
 import random
 import histogram/rolling { Window }
-
-fn timed<E>(title: Str, work: fn() -> Text fails E) fails E {
-  start = Clock.monotonic()
-  answer = work()
-  Console.print("  {title}: {Clock.monotonic() - start} ({answer})")
-}
+import ./timing { timed }
 
 fn main() {
   for count in [300, 86_400, 1_000_000] {

@@ -1,11 +1,11 @@
 // proved.stet limits the number of buckets. These show that its limit is reached, and that nothing
 // else in a histogram grows with the samples.
 import bytes
-import histogram { Histogram, Refusal }
-import tasks
-import ./meters { memory_left, steps_so_far }
+import histogram { Histogram }
+import ./meters { allocated_for, steps_so_far }
 import ./samples { Accuracy, Sample, histogram_of, values_of }
 
+// This leaves out spare room, which `allocated_for` counts.
 fn memory_of(recorded: Histogram) -> Int {
   bytes.memory_size(recorded) else panic("a histogram holds only numbers")
 }
@@ -57,17 +57,6 @@ test "a histogram whose samples keep being replaced keeps nothing of the earlier
   }
 
   expect memory_of(recent) == memory_of(first)
-}
-
-// The bytes that a histogram really takes. `memory_of` leaves out spare room, and this doesn't.
-fn allocated_for(make: concurrent fn() -> Histogram fails Refusal) -> Int {
-  tasks.isolated(limits: tasks.Limits { memory: 1 << 30 }, () => {
-    before = memory_left()
-    made = make()
-    used = before - memory_left()
-    _ = made.total  // This keeps it until it has been measured.
-    used
-  })
 }
 
 test "the last hour takes the memory of its own buckets, and not of all that came before" {

@@ -3,6 +3,7 @@ import codec
 import histogram { Histogram }
 import json { Json }
 import random
+import ./damage { with_a_byte_damaged, with_a_character_damaged }
 import ./samples { Accuracy, Sample, histogram_of, values_of }
 
 test "a histogram reads back from JSON and from bytes" (samples: List<Sample>, accuracy: Accuracy) {
@@ -98,7 +99,7 @@ test "bytes or JSON that are cut short, or have more after them, are refused" (
   }
 }
 
-// What NOTES.md says that a reader makes of a listing, worked out by the calls that a user has.
+// The histogram that a user's own calls make of a listing, or none if they can't.
 fn meaning_of(found: Listing?) -> Histogram? {
   listing = try found
   error = listing.relative_error
@@ -117,21 +118,13 @@ fn meaning_of(found: Listing?) -> Histogram? {
 // There's no checksum, so some damage leaves another histogram, which can't be told from a real
 // one.
 test "with any one byte damaged, the bytes are refused unless they spell a histogram" {
-  sent = bytes.encode(specimen())
-  for at in 0..sent.size {
-    for byte in 0..=255 {
-      damaged = concat([sent[..at], [u8(byte)], sent[at + 1..]])
-      expect bytes.try_decode<Histogram>(damaged) == meaning_of(bytes.try_decode<Listing>(damaged))
-    }
+  for damaged in with_a_byte_damaged(bytes.encode(specimen())) {
+    expect bytes.try_decode<Histogram>(damaged) == meaning_of(bytes.try_decode<Listing>(damaged))
   }
 }
 
 test "with any one character damaged, the JSON is refused unless it spells a histogram" {
-  sent = json.encode(specimen())
-  for at in 0..sent.size {
-    for byte in 0..128 {
-      damaged = "{sent[..at]}{Char(u8(byte))}{sent[at + 1..]}"
-      expect json.try_decode<Histogram>(damaged) == meaning_of(json.try_decode<Listing>(damaged))
-    }
+  for damaged in with_a_character_damaged(json.encode(specimen())) {
+    expect json.try_decode<Histogram>(damaged) == meaning_of(json.try_decode<Listing>(damaged))
   }
 }

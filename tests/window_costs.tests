@@ -1,19 +1,6 @@
-import histogram
-import tasks
 import histogram/rolling { Window }
-import ./meters { memory_left, steps_so_far }
+import ./meters { allocated_for, steps_so_far }
 import ./windows { filled }
-
-// The bytes that a window really takes, with its spare room.
-fn allocated_for(make: concurrent fn() -> Window fails rolling.Refusal | histogram.Refusal) -> Int {
-  tasks.isolated(limits: tasks.Limits { memory: 1 << 30 }, () => {
-    before = memory_left()
-    made = make()
-    used = before - memory_left()
-    _ = made.total  // This keeps it until it has been measured.
-    used
-  })
-}
 
 // A window of `count` slots of width 1, which has moved to the last, with a sample in each from
 // `first` on.

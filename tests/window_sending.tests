@@ -3,6 +3,7 @@ import codec
 import histogram { Bracket, Histogram }
 import json { Json }
 import histogram/rolling { Window }
+import ./damage { with_a_byte_damaged, with_a_character_damaged }
 import ./windows { filled, window_at }
 
 const merged_json = `{"relative_error":0,"slot_width":10,"slot_count":3,"newest_start":30,"slots":[`
@@ -150,20 +151,13 @@ fn meaning_of(found: Listing?) -> Window? {
 }
 
 test "with any one byte damaged, the bytes are refused unless they spell a window" {
-  sent = bytes.encode(merged())
-  for at in 0..sent.size {
-    for byte in 0..=255 {
-      damaged = concat([sent[..at], [u8(byte)], sent[at + 1..]])
-      expect bytes.try_decode<Window>(damaged) == meaning_of(bytes.try_decode<Listing>(damaged))
-    }
+  for damaged in with_a_byte_damaged(bytes.encode(merged())) {
+    expect bytes.try_decode<Window>(damaged) == meaning_of(bytes.try_decode<Listing>(damaged))
   }
 }
 
 test "with any one character damaged, the JSON is refused unless it spells a window" {
-  for at in 0..merged_json.size {
-    for byte in 0..128 {
-      damaged = "{merged_json[..at]}{Char(u8(byte))}{merged_json[at + 1..]}"
-      expect json.try_decode<Window>(damaged) == meaning_of(json.try_decode<Listing>(damaged))
-    }
+  for damaged in with_a_character_damaged(merged_json) {
+    expect json.try_decode<Window>(damaged) == meaning_of(json.try_decode<Listing>(damaged))
   }
 }
