@@ -1,10 +1,11 @@
 // Runs any mix of calls on a window and on a plain list of samples with their times. The list works
 // in times, and knows nothing of how a window stores its slots.
 import bytes
+import histogram
 import json
 import histogram/rolling { Window }
 import ./samples { histogram_of }
-import ./windows { filled }
+import ./windows { filled, message_of }
 
 // There are few of each of these, so that samples often share a slot and a bucket.
 type Few = Int where 1 <= it <= 4
@@ -78,6 +79,31 @@ fn is_same_bucket(a: F64, b: F64, error: F64) -> Bool {
   a == b or (error == 0.25 and a + b == 210.0)
 }
 
+fn Model.check_fits(self, other: Model) {
+  if other.error != @error { fail histogram.Refusal.different_precisions }
+  if other.width != @width or other.count != @count { fail rolling.Refusal.different_slots }
+  if other.end() > @end() { fail rolling.Refusal.later_window }
+}
+
+fn Model.merge(edit self, other: Model) {
+  @check_fits(other)
+  beginning = @beginning()
+  @samples.extend(other.samples.filter(sample => sample.1 >= beginning))
+}
+
+fn Model.subtract(edit self, other: Model) {
+  @check_fits(other)
+  @samples = @without(other.samples) else fail histogram.Refusal.negative_count
+}
+
+// This works on a copy, so that it changes nothing if either step is refused.
+fn Model.replace(edit self, last: Model, next: Model) {
+  var changed = copy self
+  changed.subtract(last)
+  changed.merge(next)
+  self = changed
+}
+
 fn Model.of_report(self, report: Report) -> Model {
   var other = Model { ..self, now: max(@now + report.offset, 0), samples: [] }
   for (level, offset) in report.samples {
@@ -112,13 +138,7 @@ test "any mix of calls agrees with a list of samples and their times" (
         record(edit window, edit model, level.value, model.now + offset, times)
       :merge(report) => {
         other = model.of_report(report)
-        if other.end() > model.end() {
-          expect window.merge(other.window()) fails :later_window
-        } else {
-          window.merge(other.window())
-          model.samples.extend(other.samples.filter(sample => sample.1 >= model.beginning()))
-          merged.push(other)
-        }
+        if merge(edit window, edit model, other) { merged.push(other) }
       }
       :subtract(report) => subtract(edit window, edit model, model.of_report(report))
       :subtract_earlier_report(at) => if not merged.is_empty() {
@@ -156,42 +176,23 @@ fn record(edit window: Window, edit model: Model, value: F64, time: Int, times: 
   }
 }
 
-fn subtract(edit window: Window, edit model: Model, other: Model) {
-  if other.error != model.error {
-    expect window.subtract(other.window()) fails :different_precisions
-  } else if other.width != model.width or other.count != model.count {
-    expect window.subtract(other.window()) fails :different_slots
-  } else if other.end() > model.end() {
-    expect window.subtract(other.window()) fails :later_window
-  } else if model.without(other.samples) is some(left) {
-    window.subtract(other.window())
-    model.samples = left
-  } else {
-    expect window.subtract(other.window()) fails :negative_count
-  }
+// Returns whether it was accepted.
+fn merge(edit window: Window, edit model: Model, other: Model) -> Bool {
+  refusal = message_of(() => model.merge(other))
+  expect message_of(() => window.merge(other.window())) == refusal
+  refusal is none
 }
 
-// Returns whether it was accepted. `next` has the model's settings.
+fn subtract(edit window: Window, edit model: Model, other: Model) {
+  refusal = message_of(() => model.subtract(other))
+  expect message_of(() => window.subtract(other.window())) == refusal
+}
+
+// Returns whether it was accepted.
 fn replace_report(edit window: Window, edit model: Model, last: Model, next: Model) -> Bool {
-  if last.error != model.error {
-    expect window.replace(last.window(), next.window()) fails :different_precisions
-  } else if last.width != model.width or last.count != model.count {
-    expect window.replace(last.window(), next.window()) fails :different_slots
-  } else if last.end() > model.end() {
-    expect window.replace(last.window(), next.window()) fails :later_window
-  } else if model.without(last.samples) is some(left) {
-    if next.end() <= model.end() {
-      window.replace(last.window(), next.window())
-      model.samples = left + next.samples.filter(sample => sample.1 >= model.beginning())
-      return true
-    }
-
-    expect window.replace(last.window(), next.window()) fails :later_window
-  } else {
-    expect window.replace(last.window(), next.window()) fails :negative_count
-  }
-
-  false
+  refusal = message_of(() => model.replace(last, next))
+  expect message_of(() => window.replace(last.window(), next.window())) == refusal
+  refusal is none
 }
 
 fn coarsen(edit window: Window, edit model: Model, coarse: Model) {

@@ -2,7 +2,7 @@
 import histogram
 import histogram/rolling { Refusal, Window }
 import ./fleets { empty_at, fleet_at, report_of }
-import ./windows { filled }
+import ./windows { filled, message_of }
 
 fn fleet_of_two() -> Window { fleet_at(1000, [report_of(20.0, 98), report_of(20.0, 100)]) }
 
@@ -58,11 +58,6 @@ test "a window's own refusals only say what was wrong, and no refusal suggests a
   (_, rest) = "{own}".cut(',')
   if rest is some(clause) { expect clause.starts_with(" but got ") }
   expect not "{own} {passed_on}".words().any(word => word is "move" | "moving" | "move_to")
-}
-
-fn message_of(call: fn() fails rolling.Refusal | histogram.Refusal) -> Text? {
-  call() catch refusal { return "{refusal}" }
-  none
 }
 
 test "a time in milliseconds is refused, with no advice to move to it" {

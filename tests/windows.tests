@@ -17,3 +17,9 @@ pub fn window_at(now: Int, samples: [(F64, Int)]) -> Window {
 }
 
 pub fn exactly(values: [F64]) -> Histogram { histogram_of(values, 0.0) }
+
+// The message that a call is refused with, or none if it's accepted. Each refusal has its own.
+pub fn message_of(call: fn() fails rolling.Refusal | histogram.Refusal) -> Text? {
+  call() catch refusal { return "{refusal}" }
+  none
+}
