@@ -1,0 +1,62 @@
+// The terms in which a window's claims are written. None of this runs.
+
+part of rolling
+
+// The samples in one slot.
+internal spec fn Window.in_slot(self, slot: Int) -> Histogram {
+  if 0 <= slot <= Int.max_value() and @slots.get(slot) is some(samples) {
+    samples
+  } else {
+    Histogram.empty(@precision)
+  }
+}
+
+// The number of samples in the chosen slots, in buckets that end at or below `limit`.
+internal spec fn Window.through(self, is_chosen: fn(Int) -> Bool, limit: Int) -> Int {
+  @slots.entries().sum(entry => if is_chosen(entry.key) { entry.value.through(limit) } else { 0 })
+}
+
+// The number of samples in the slots from `first` on.
+internal spec fn Window.total_from(self, first: Int) -> Int {
+  @slots.entries().sum(entry => if first <= entry.key { entry.value.total } else { 0 })
+}
+
+internal spec fn Window.keeps(self, slot: Int) -> Bool {
+  slot >= 0 and @newest - @slot_count < slot <= @newest
+}
+
+// Whether a time is in a slot that's kept.
+internal spec fn Window.covers(self, time: Int) -> Bool { time >= 0 and @keeps(time / @slot_width) }
+
+internal spec fn Window.has_settings_of(self, other: Window) -> Bool {
+  @precision == other.precision
+    and @slot_width == other.slot_width
+    and @slot_count == other.slot_count
+}
+
+// Whether `other` can be lined up with this window, to be merged or subtracted.
+internal spec fn Window.fits(self, other: Window) -> Bool {
+  @has_settings_of(other) and other.newest <= @newest
+}
+
+// Whether each slot that's kept has at least the samples here that it has in `other`.
+internal spec fn Window.has_all(self, other: Window) -> Bool {
+  every slot: Slot {
+    if @keeps(slot) { is_within(@in_slot(slot), other.in_slot(slot)) }
+  }
+}
+
+// Whether each bucket of `whole` has the samples that it has in `a` and in `b`.
+internal spec fn is_sum(whole: Histogram, a: Histogram, b: Histogram) -> Bool {
+  every edge: Bits { whole.count_in(edge) == a.count_in(edge) + b.count_in(edge) }
+}
+
+// Whether each bucket of `whole` has at least the samples that it has in `part`.
+internal spec fn is_within(whole: Histogram, part: Histogram) -> Bool {
+  every edge: Bits { part.count_in(edge) <= whole.count_in(edge) }
+}
+
+// Whether a loop over slots, which has these still to visit, has passed this one.
+spec fn is_done(slot: Int, rest: [Entry]) -> Bool {
+  every entry in rest { entry.key != slot }
+}
