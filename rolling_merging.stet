@@ -17,7 +17,8 @@ pub fn Window.merge(edit self, other: Window) fails Refusal | histogram.Refusal 
     }
   }
 
-  @check_can_merge(other, subtracted: 0)
+  @check_fits(other)
+  @check_total_can_grow(@total_kept_of(other))
 
   for entry in other.slots_from(@oldest()) {
     invariant every each in _rest.entries() {
@@ -108,7 +109,8 @@ pub fn Window.replace(edit self, last: Window, next: Window) fails Refusal | his
   }
 
   @check_can_subtract(last)
-  @check_can_merge(next, subtracted: total_of(last.slots_from(@oldest())))
+  @check_fits(next)
+  @check_total_can_grow(@total_kept_of(next) - @total_kept_of(last))
 
   @subtract(last) catch _ { never }
   @merge(next) catch _ { never }
@@ -126,18 +128,6 @@ fn Window.check_fits(self, other: Window) fails Refusal | histogram.Refusal {
   if other.newest > @newest { fail Refusal.later_window }
 }
 
-// Fails unless `other` can be merged, once this many samples have been subtracted.
-fn Window.check_can_merge(self, other: Window, subtracted: Count)
-    fails Refusal | histogram.Refusal {
-  claim succeeds
-    == (@fits(other) and @total - subtracted + other.total_from(@oldest()) <= Int.max_value())
-
-  @check_fits(other)
-  if total_of(other.slots_from(@oldest())) - subtracted > Int.max_value() - @total {
-    fail histogram.Refusal.too_many_samples
-  }
-}
-
 // Fails unless `other` can be subtracted.
 fn Window.check_can_subtract(self, other: Window) fails Refusal | histogram.Refusal {
   claim succeeds == (@fits(other) and @has_all(other))
@@ -148,16 +138,21 @@ fn Window.check_can_subtract(self, other: Window) fails Refusal | histogram.Refu
   }
 }
 
-fn total_of(slots: sorted.Iter<Slot, Histogram>) -> Count {
-  proved require slots.is_valid(), not slots.is_reversed()
-  proved require slots.entries().sum(entry => entry.value.total) <= Int.max_value()
-  claim result == slots.entries().sum(entry => entry.value.total)
+// Fails unless the total would still fit in an Int after this change, which may be negative.
+fn Window.check_total_can_grow(self, change: Int) fails histogram.Refusal {
+  claim succeeds == (@total + change <= Int.max_value())
+
+  if change > Int.max_value() - @total { fail :too_many_samples }
+}
+
+// The number of samples in `other` that aren't too old for this window.
+fn Window.total_kept_of(self, other: Window) -> Count {
+  claim result == other.total_from(@oldest())
 
   var total = 0
-  for entry in slots {
+  for entry in other.slots_from(@oldest()) {
     invariant total >= 0
-      and total + _rest.entries().sum(each => each.value.total)
-        == slots.entries().sum(each => each.value.total)
+      and total + _rest.entries().sum(each => each.value.total) == other.total_from(@oldest())
 
     total += entry.value.total
   }
