@@ -63,12 +63,12 @@ pub fn subtract_window(edit w: Window, samples: [Timed], other: Window, added: [
 
   proof later_slots_are_empty(other, added)
   prove every slot: Slot {
-    if w.keeps(slot) { rolling.is_within(w.in_slot(slot), other.in_slot(slot)) }
+    if w.keeps(slot) { rolling.has_all(w.in_slot(slot), other.in_slot(slot)) }
   } by {
     if w.keeps(slot) {
       slot_holds(w, samples + added, slot)
       slot_holds(other, added, slot)
-      part_is_within(
+      whole_has_all_of_part(
         w.in_slot(slot),
         other.in_slot(slot),
         values_in(samples, w.slot_width, slot),
@@ -117,9 +117,14 @@ proof fn slot_holds(w: Window, samples: [Timed], slot: Slot) {
   later_slots_are_empty(w, samples)
 }
 
-proof fn part_is_within(whole: Histogram, part: Histogram, rest: [Sample], in_part: [Sample]) {
+proof fn whole_has_all_of_part(
+  whole: Histogram,
+  part: Histogram,
+  rest: [Sample],
+  in_part: [Sample],
+) {
   require holds(whole, rest + in_part), holds(part, in_part), whole.precision == part.precision
-  claim rolling.is_within(whole, part)
+  claim rolling.has_all(whole, part)
 
   prove every edge: Bits { part.count_in(edge) <= whole.count_in(edge) } by {
     count_is_of_samples(part, in_part, edge)
@@ -302,7 +307,8 @@ proof fn chosen_slots_are_counted(
 }
 
 // A coarsened window has seen the same samples, and has moved just as far. So by
-// `samples_decide_window`, it's the one that its settings would have given.
+// `samples_decide_window`, it's the one that its settings would have given for the samples that the
+// finer one accepted.
 pub proof fn coarsened_window_has_seen_the_same(
   fine: Window,
   samples: [Timed],

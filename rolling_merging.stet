@@ -133,7 +133,7 @@ fn Window.check_can_subtract(self, other: Window) fails Refusal | histogram.Refu
   claim succeeds == (@fits(other) and @has_all(other))
 
   @check_fits(other)
-  if not other.slots_from(@oldest()).all((slot, samples) => @has_in(slot, samples)) {
+  if not other.slots_from(@oldest()).all((slot, samples) => @slot_has_all(slot, samples)) {
     fail histogram.Refusal.negative_count
   }
 }

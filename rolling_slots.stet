@@ -47,15 +47,15 @@ fn Window.add_to(edit self, slot: Slot, samples: Histogram) fails histogram.Refu
   @slots.get_or_insert(slot, Histogram.empty(@precision)).merge(samples)
 }
 
-// Whether these samples can be taken from one slot.
-fn Window.has_in(self, slot: Slot, samples: Histogram) -> Bool {
-  claim if samples.total > 0 { result == is_within(@in_slot(slot), samples) }
+// Whether one slot has at least these samples, so that they can be taken from it.
+fn Window.slot_has_all(self, slot: Slot, samples: Histogram) -> Bool {
+  claim if samples.total > 0 { result == has_all(@in_slot(slot), samples) }
 
   @slots.get(slot) is some(held) and held.has_all(samples)
 }
 
 fn Window.take_from(edit self, slot: Slot, samples: Histogram) {
-  proved require samples.precision == @precision, @has_in(slot, samples)
+  proved require samples.precision == @precision, @slot_has_all(slot, samples)
   claim @has_settings_of(old self) and @newest == old @newest
   claim @total == old @total - samples.total
   claim is_sum((old self).in_slot(slot), @in_slot(slot), samples)

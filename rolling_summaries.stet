@@ -7,7 +7,7 @@ pub fn Window.histogram(self) -> Histogram {
   claim result.precision == @precision and result.total == @total
   claim every limit: Bits { result.through(limit) == @through(_ => true, limit) }
 
-  @merged(@slots.iter())
+  @histogram_of(@slots.iter())
 }
 
 // Returns the histogram of the samples from one time up to, but not including, another. Each has to
@@ -47,10 +47,11 @@ pub fn Window.span(self, from: Int, to: Int) -> Histogram fails Refusal {
     )
   }
 
-  @merged(later.less_than(end))
+  @histogram_of(later.less_than(end))
 }
 
-fn Window.merged(self, slots: sorted.Iter<Slot, Histogram>) -> Histogram {
+// Returns one histogram of all the samples in these slots.
+fn Window.histogram_of(self, slots: sorted.Iter<Slot, Histogram>) -> Histogram {
   proved require slots.is_valid(), not slots.is_reversed()
   proved require slots.entries().sum(entry => entry.value.total) <= @total
   proved require every entry in slots.entries() { entry.value.precision == @precision }
@@ -79,9 +80,10 @@ fn Window.merged(self, slots: sorted.Iter<Slot, Histogram>) -> Histogram {
   all
 }
 
-// Returns the window that these settings would have given for the same moves and samples. The error
-// can't be finer than this one's, and the width has to be a whole multiple of this one's. It's
-// refused if it would keep a time that this window has dropped.
+// Returns the window that these settings would have given for the same moves, and for the samples
+// that this one accepted. One that was refused as too new stays out, even if a wider slot covers
+// its time. The error can't be finer than this one's, and the width has to be a whole multiple of
+// this one's. It's refused if it would keep a time that this window has dropped.
 pub fn Window.coarsened(self, relative_error: F64, slot_width: Int, slot_count: Int) -> Window
     fails Refusal | histogram.Refusal {
   claim succeeds

@@ -42,7 +42,7 @@ internal spec fn Window.fits(self, other: Window) -> Bool {
 // Whether each slot that's kept has at least the samples here that it has in `other`.
 internal spec fn Window.has_all(self, other: Window) -> Bool {
   every slot: Slot {
-    if @keeps(slot) { is_within(@in_slot(slot), other.in_slot(slot)) }
+    if @keeps(slot) { has_all(@in_slot(slot), other.in_slot(slot)) }
   }
 }
 
@@ -51,8 +51,10 @@ internal spec fn is_sum(whole: Histogram, a: Histogram, b: Histogram) -> Bool {
   every edge: Bits { whole.count_in(edge) == a.count_in(edge) + b.count_in(edge) }
 }
 
-// Whether each bucket of `whole` has at least the samples that it has in `part`.
-internal spec fn is_within(whole: Histogram, part: Histogram) -> Bool {
+// Whether each bucket of `whole` has at least the samples that it has in `part`. This is the
+// rule that `Histogram.has_all` checks, and is written apart from it so that one slip can't change
+// both.
+internal spec fn has_all(whole: Histogram, part: Histogram) -> Bool {
   every edge: Bits { part.count_in(edge) <= whole.count_in(edge) }
 }
 
