@@ -133,6 +133,12 @@ pub spec fn is_edge(bits: Bits, precision: Precision) -> Bool {
   upper_edge(bits, precision) == bits
 }
 
+// Whether the bucket that `bits` is in can hold a sample. Infinity is an edge but never a sample,
+// and at the finest precision it has a bucket to itself.
+pub spec fn can_hold_sample(bits: Bits, precision: Precision) -> Bool {
+  bits < infinity or precision < 52
+}
+
 // A power of two, counted in doublings of the smallest float. So 1074 is 1.0, and 2098 is infinity.
 pub type Power = Int where 0 <= it <= 2098
 

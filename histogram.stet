@@ -23,7 +23,8 @@ pub type Histogram {
   room: Size = 0,  // The most buckets that `subtract` has found since it last shrank the map.
 }
   claim every edge, count in @counts { count > 0 and grid.is_edge(edge, @precision) }
-  // Infinity is an edge but never a sample, so it can't have a bucket to itself.
+  // This is `grid.can_hold_sample` for each bucket, written out. A user's record of a saved
+  // histogram copies these claims, so rewording one would make them accept it again.
   claim @precision < 52 or not @counts.has(grid.infinity)
   claim @total == @counts.entry_list().sum(entry => entry.value)
 
@@ -288,7 +289,7 @@ pub fn Histogram.round_percentile(self, percent: F64) -> F64? fails Refusal {
 
 // Returns the round number that stands for the bucket that ends at `edge`.
 internal fn round_estimate(edge: Bits, precision: Precision) -> F64 {
-  proved require edge < grid.infinity or precision < 52
+  proved require grid.can_hold_sample(edge, precision)
   claim grid.bits_of(result) is some(estimate) and grid.is_estimate(estimate, edge, precision)
 
   proof grid.midpoint_is_an_estimate(edge, precision)
@@ -318,7 +319,7 @@ internal fn Histogram.edge_at_rank(self, rank: Int) -> Bits? {
   }
 
   claim if result is some(edge) {
-    grid.is_edge(edge, @precision) and (edge < grid.infinity or @precision < 52)
+    grid.is_edge(edge, @precision) and grid.can_hold_sample(edge, @precision)
   }
 
   if rank < 1 { return none }
@@ -393,13 +394,18 @@ pub fn Histogram.buckets(self) -> List<Bucket> {
 
 fn Histogram.sorted_counts(self) -> List<MapEntry<Bits, Count>> {
   claim is_permutation(result, @counts.entry_list())
-  claim every j in 0..result.size {
-    every i in 0..j { result[i].key < result[j].key }
-  }
+  claim is_ascending(result)
 
   var entries = @counts.entry_list()
   entries.sort_by_int(entry => entry.key)
   entries
+}
+
+// `sorted.is_ascending`, for the entries of a Map, which are of another type.
+spec fn is_ascending(entries: [MapEntry<Bits, Count>]) -> Bool {
+  every j in 0..entries.size {
+    every i in 0..j { entries[i].key < entries[j].key }
+  }
 }
 
 // The number of buckets that take up memory.

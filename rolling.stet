@@ -39,6 +39,8 @@ pub type Window {
 }
   claim @slots.is_valid()
   claim @newest * @slot_width <= Int.max_value()
+  // This is `can_store`, written out. A user's record of a saved window copies these claims, so
+  // rewording one would make them accept it again.
   claim every entry in @slots.entries() {
     @newest - @slot_count < entry.key <= @newest
       and entry.value.precision == @precision
@@ -72,10 +74,7 @@ fn Window.is_matched_by(self, other: Window) -> Bool {
   }
 
   for entry in @slots_from(0) {
-    invariant every each in _rest.entries() {
-      identical(each.value, @in_slot(each.key)) and each.value.total > 0
-    }
-
+    invariant every each in _rest.entries() { @stores(each) }
     invariant every slot: Slot {
       if @in_slot(slot).total > 0 and is_done(slot, _rest.entries()) {
         @in_slot(slot) == other.in_slot(slot)
@@ -177,12 +176,7 @@ pub fn Window.move_to(edit self, time: Int) {
   @room = max(@room, @slots.size)
   while @slots.first() is some(first) and first.key <= newest - @slot_count {
     invariant @slots.is_valid() and @total == @slots.entries().sum(entry => entry.value.total)
-    invariant every entry in @slots.entries() {
-      @newest - @slot_count < entry.key <= @newest
-        and entry.value.precision == @precision
-        and entry.value.total > 0
-    }
-
+    invariant every entry in @slots.entries() { (old self).can_store(entry) }
     invariant every slot: Slot {
       if slot > newest - @slot_count { identical(@slots.get(slot), (old @slots).get(slot)) }
     }

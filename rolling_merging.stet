@@ -21,13 +21,7 @@ pub fn Window.merge(edit self, other: Window) fails Refusal | histogram.Refusal 
   @check_total_can_grow(@total_kept_of(other))
 
   for entry in other.slots_from(@oldest()) {
-    invariant every each in _rest.entries() {
-      @keeps(each.key)
-        and identical(each.value, other.in_slot(each.key))
-        and each.value.precision == @precision
-        and each.value.total > 0
-    }
-
+    invariant every each in _rest.entries() { other.stores(each) and @can_store(each) }
     invariant @total + _rest.entries().sum(each => each.value.total) <= Int.max_value()
     invariant every slot: Slot {
       if @keeps(slot) and is_done(slot, _rest.entries()) {
@@ -60,14 +54,8 @@ pub fn Window.subtract(edit self, other: Window) fails Refusal | histogram.Refus
 
   for entry in other.slots_from(@oldest()) {
     invariant @has_settings_of(old self) and @newest == old @newest
-    invariant is_rising(_rest.entries())
-    invariant every each in _rest.entries() {
-      @keeps(each.key)
-        and identical(each.value, other.in_slot(each.key))
-        and each.value.precision == @precision
-        and each.value.total > 0
-    }
-
+    invariant sorted.is_ascending(_rest.entries())
+    invariant every each in _rest.entries() { other.stores(each) and @can_store(each) }
     invariant @total - _rest.entries().sum(each => each.value.total)
       == old @total - other.total_from(@oldest())
     invariant every slot: Slot {

@@ -25,13 +25,7 @@ pub Window is StandIn {
     relative_error = @relative_error()
     var slots = List<WrittenSlot>()
     for entry in @slots_from(0) {
-      invariant is_rising(_rest.entries())
-      invariant every each in _rest.entries() {
-        @keeps(each.key)
-          and identical(each.value, @in_slot(each.key))
-          and each.value.precision == @precision
-      }
-
+      invariant every each in _rest.entries() { @stores(each) }
       invariant every slot in slots {
         slot.start % @slot_width == 0 and @covers(slot.start) and slot.is_readable(relative_error)
       }

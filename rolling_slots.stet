@@ -4,15 +4,8 @@ part of rolling
 
 // The slots that have samples, from `first` on, oldest first.
 fn Window.slots_from(self, first: Slot) -> sorted.Iter<Slot, Histogram> {
-  claim result.is_valid() and not result.is_reversed() and is_rising(result.entries())
-  claim every entry in result.entries() {
-    entry.key >= first
-      and @keeps(entry.key)
-      and identical(entry.value, @in_slot(entry.key))
-      and entry.value.precision == @precision
-      and entry.value.total > 0
-  }
-
+  claim result.is_valid() and not result.is_reversed() and sorted.is_ascending(result.entries())
+  claim every entry in result.entries() { entry.key >= first and @stores(entry) }
   claim every slot: Slot {
     if slot >= first and is_done(slot, result.entries()) {
       identical(@in_slot(slot), Histogram.empty(@precision))

@@ -25,6 +25,16 @@ internal spec fn Window.keeps(self, slot: Int) -> Bool {
   slot >= 0 and @newest - @slot_count < slot <= @newest
 }
 
+// What's true of every stored slot: it's kept, has the window's precision and isn't empty.
+spec fn Window.can_store(self, entry: Entry) -> Bool {
+  @keeps(entry.key) and entry.value.precision == @precision and entry.value.total > 0
+}
+
+// Whether this is one of the stored slots, with just its samples.
+spec fn Window.stores(self, entry: Entry) -> Bool {
+  @can_store(entry) and identical(entry.value, @in_slot(entry.key))
+}
+
 // Whether a time is in a slot that's kept.
 internal spec fn Window.covers(self, time: Int) -> Bool { time >= 0 and @keeps(time / @slot_width) }
 

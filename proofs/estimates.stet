@@ -51,7 +51,7 @@ pub proof fn no_estimate_is_left_out(estimate: Bits, bits: Bits, precision: Prec
 
 // So every bucket that can have samples has an estimate.
 pub proof fn midpoint_is_an_estimate(bits: Bits, precision: Precision) {
-  require bits < infinity or precision < 52
+  require can_hold_sample(bits, precision)
   claim is_estimate(midpoint(bits, precision), bits, precision)
 
   if bits > 0 {

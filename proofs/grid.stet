@@ -132,7 +132,7 @@ pub proof fn midpoint_is_in_bucket(bits: Bits, precision: Precision) {
   spec middle = midpoint(bits, precision)
   claim upper_edge(middle, precision) == upper_edge(bits, precision)
   claim midpoint(middle, precision) == middle
-  claim middle < infinity or (bits == infinity and precision == 52)
+  claim if can_hold_sample(bits, precision) { middle < infinity }
 
   if bits > 0 { same_bucket(bits, middle, precision) }
 }

@@ -37,12 +37,6 @@ internal proof fn divisions_nest(time: Int, width: Int, factor: Int) {
   claim time / width / factor == time / (width * factor)
 }
 
-spec fn is_rising(entries: [Entry]) -> Bool {
-  every j in 0..entries.size {
-    every i in 0..j { entries[i].key < entries[j].key }
-  }
-}
-
 // `through`, for just the slots as far as `last`.
 internal spec fn Window.through_slot(
   self,
