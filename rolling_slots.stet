@@ -47,6 +47,7 @@ fn Window.slot_has_all(self, slot: Slot, samples: Histogram) -> Bool {
   @slots.get(slot) is some(held) and held.has_all(samples)
 }
 
+// Takes samples from one slot, and removes its entry if that empties it.
 fn Window.take_from(edit self, slot: Slot, samples: Histogram) {
   proved require samples.precision == @precision, @slot_has_all(slot, samples)
   claim @has_settings_of(old self) and @newest == old @newest
@@ -57,21 +58,33 @@ fn Window.take_from(edit self, slot: Slot, samples: Histogram) {
   }
 
   @room = max(@room, @slots.size)
-  spec was = @slots
-  edit held = @slots.get(slot) else never
-  held.subtract(samples) catch _ { never }
-  left = held.total
-  prove @slots.is_valid()
-  prove @slots.get(slot) is some(now)
-    and now.total == left
-    and is_sum((old self).in_slot(slot), now, samples)
-  prove every other: Slot {
-    if other != slot { identical(@slots.get(other), was.get(other)) }
-  }
-
-  prove @slots.entries().sum(entry => entry.value.total) == @total - samples.total
+  left = subtract_in(edit @slots, slot, samples)
   if left == 0 { _ = @slots.remove(slot) }
   @total -= samples.total
+}
+
+// Subtracts samples from one entry, and returns how many it has left.
+fn subtract_in(edit slots: SortedMap<Slot, Histogram>, slot: Slot, samples: Histogram) -> Count {
+  proved require slots.is_valid()
+  proved require slots.get(slot) is some(was)
+    and was.precision == samples.precision
+    and has_all(was, samples)
+  claim slots.is_valid()
+  claim (old slots).get(slot) is some(was)
+    and slots.get(slot) is some(now)
+    and now.precision == was.precision
+    and now.total == result
+    and is_sum(was, now, samples)
+  claim every other: Slot {
+    if other != slot { identical(slots.get(other), (old slots).get(other)) }
+  }
+
+  claim slots.entries().sum(entry => entry.value.total)
+    == (old slots).entries().sum(entry => entry.value.total) - samples.total
+
+  edit held = slots.get(slot) else never
+  held.subtract(samples) catch _ { never }
+  held.total
 }
 
 // A sorted map keeps some of the room of the entries that it loses. Building it again visits all

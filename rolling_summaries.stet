@@ -29,25 +29,8 @@ pub fn Window.span(self, from: Int, to: Int) -> Histogram fails Refusal {
 
   first = from / @slot_width
   end = to / @slot_width
-  later = @slots_from(first)
-  proof sums_split(@slots.entries(), first)
-  proof sums_split(later.entries(), end)
-  prove every limit: Bits {
-    sorted.entries_below(later.entries(), end).sum(entry => entry.value.through(limit))
-      == @through(slot => first <= slot < end, limit)
-  } by {
-    middle_sum(
-      @slots.entries(),
-      sorted.entries_below(@slots.entries(), first),
-      sorted.entries_below(later.entries(), end),
-      sorted.entries_from(later.entries(), end),
-      first,
-      end,
-      limit,
-    )
-  }
-
-  @histogram_of(later.less_than(end))
+  proof slots_between_add_up(self, first, end)
+  @histogram_of(@slots_from(first).less_than(end))
 }
 
 // Returns one histogram of all the samples in these slots.
@@ -118,45 +101,30 @@ pub fn Window.coarsened(self, relative_error: F64, slot_width: Int, slot_count: 
   coarse.move_to(@newest_start())
   if coarse.oldest_start() < @oldest_start() { fail Refusal.reaches_too_far_back }
 
-  factor: Positive = slot_width / @slot_width
-  proof divisions_nest(@newest_start(), @slot_width, factor)
-  prove coarse.newest == @newest / factor
-  first = coarse.oldest() * factor
-  spec empty = coarse
-  proof @slots.is_ascending_when_valid()
-  proof sums_split(@slots.entries(), first)
-  prove every entry in sorted.entries_below(@slots.entries(), first) {
-    not coarse.keeps(entry.key / factor)
-  }
+  proof divisions_nest(@newest_start(), @slot_width, slot_width / @slot_width)
+  coarse.fill_from(self, factor: slot_width / @slot_width)
+  coarse
+}
 
-  prove every entry in sorted.entries_from(@slots.entries(), first) {
-    coarse.keeps(entry.key / factor)
-  }
+// Fills an empty window from a finer one that has moved as far, and whose slots are `factor` times
+// as narrow.
+fn Window.fill_from(edit self, fine: Window, factor: Positive) fails histogram.Refusal {
+  proved require @total == 0, @precision <= fine.precision, @newest == fine.newest / factor
+  claim succeeds and @has_settings_of(old self) and @newest == old @newest
+  claim @is_filled_from(fine, factor, rest: [])
 
-  for entry in @slots_from(first) {
-    invariant coarse.has_settings_of(empty) and coarse.newest == empty.newest
-    invariant every each in _rest.entries() {
-      empty.keeps(each.key / factor) and each.value.precision == @precision
-    }
-
-    invariant coarse.total + _rest.entries().sum(each => each.value.total) <= @total
-    invariant every slot: Slot {
-      every edge: Bits {
-        if empty.keeps(slot) and grid.is_edge(edge, empty.precision) {
-          coarse.in_slot(slot).through(edge)
-              + _rest.entries()
-                .sum(each => if each.key / factor == slot { each.value.through(edge) } else { 0 })
-            == @through(fine => fine / factor == slot, edge)
-        }
-      }
-    }
+  error = @relative_error()
+  proof wider_slots_are_kept(self, fine, factor)
+  for entry in fine.slots_from(@oldest() * factor) {
+    invariant @has_settings_of(old self) and @newest == old @newest
+    invariant every each in _rest.entries() { fine.can_store(each) and @keeps(each.key / factor) }
+    invariant @total + _rest.entries().sum(each => each.value.total) <= fine.total
+    invariant @is_filled_from(fine, factor, rest: _rest.entries())
 
     slot = entry.key / factor
-    samples = entry.value.coarsened(relative_error)
-    spec before = coarse.in_slot(slot)
-    coarse.add_to(slot, samples)
-    proof histogram.all_counts_add_up(coarse.in_slot(slot), before, samples)
+    samples = entry.value.coarsened(error)
+    spec before = @in_slot(slot)
+    @add_to(slot, samples)
+    proof histogram.all_counts_add_up(@in_slot(slot), before, samples)
   }
-
-  coarse
 }

@@ -56,6 +56,20 @@ internal spec fn Window.has_all(self, other: Window) -> Bool {
   }
 }
 
+// Whether each slot that's kept has the samples of the `factor` slots of `fine` that it covers,
+// apart from those in `rest`, which are still to be added.
+spec fn Window.is_filled_from(self, fine: Window, factor: Positive, rest: [Entry]) -> Bool {
+  every slot: Slot {
+    every edge: Bits {
+      if @keeps(slot) and grid.is_edge(edge, @precision) {
+        @in_slot(slot).through(edge)
+            + rest.sum(each => if each.key / factor == slot { each.value.through(edge) } else { 0 })
+          == fine.through(each => each / factor == slot, edge)
+      }
+    }
+  }
+}
+
 // Whether each bucket of `whole` has the samples that it has in `a` and in `b`.
 internal spec fn is_sum(whole: Histogram, a: Histogram, b: Histogram) -> Bool {
   every edge: Bits { whole.count_in(edge) == a.count_in(edge) + b.count_in(edge) }

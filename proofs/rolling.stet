@@ -15,6 +15,33 @@ proof fn sums_split(entries: [Entry], key: Slot) {
   sorted.ranges_split_at_key(entries, sorted.WrappedKey { key })
 }
 
+// The stored slots from `first` up to `end` have just the samples of that span.
+proof fn slots_between_add_up(w: Window, first: Slot, end: Slot) {
+  spec all = w.slots.entries()
+  spec later = sorted.entries_from(all, first)
+  spec between = sorted.entries_below(later, end)
+  claim every entry in between { w.can_store(entry) }
+  claim between.sum(entry => entry.value.total) <= w.total
+  claim every limit: Bits {
+    between.sum(entry => entry.value.through(limit))
+      == w.through(slot => first <= slot < end, limit)
+  } by {
+    middle_sum(
+      all,
+      sorted.entries_below(all, first),
+      between,
+      sorted.entries_from(later, end),
+      first,
+      end,
+      limit,
+    )
+  }
+
+  w.slots.is_ascending_when_valid()
+  sums_split(all, first)
+  sums_split(later, end)
+}
+
 proof fn middle_sum(
   all: [Entry],
   before: [Entry],
@@ -35,6 +62,21 @@ proof fn middle_sum(
 internal proof fn divisions_nest(time: Int, width: Int, factor: Int) {
   require time >= 0, width >= 1, factor >= 1
   claim time / width / factor == time / (width * factor)
+}
+
+// A coarser window keeps just those of a finer one's slots that are from its own oldest on.
+proof fn wider_slots_are_kept(coarse: Window, fine: Window, factor: Positive) {
+  require coarse.newest == fine.newest / factor
+
+  spec first = coarse.oldest() * factor
+  spec earlier = sorted.entries_below(fine.slots.entries(), first)
+  spec later = sorted.entries_from(fine.slots.entries(), first)
+  claim first <= fine.newest and identical(earlier + later, fine.slots.entries())
+  claim every entry in earlier { not coarse.keeps(entry.key / factor) }
+  claim every entry in later { coarse.keeps(entry.key / factor) }
+
+  fine.slots.is_ascending_when_valid()
+  sums_split(fine.slots.entries(), first)
 }
 
 // `through`, for just the slots as far as `last`.
