@@ -205,7 +205,7 @@ pub fn Histogram.subtract(edit self, other: Histogram) fails Refusal {
 
 // Whether each bucket has at least as many samples here as it has in `other`.
 internal fn Histogram.has_all(self, other: Histogram) -> Bool {
-  claim result == every edge: Bits { other.count_in(edge) <= @count_in(edge) }
+  claim result == has_all(self, other)
 
   other.counts.all((edge, count) => count <= @count_in(edge))
 }
@@ -399,6 +399,18 @@ fn Histogram.sorted_counts(self) -> List<MapEntry<Bits, Count>> {
   var entries = @counts.entry_list()
   entries.sort_by_int(entry => entry.key)
   entries
+}
+
+// Whether each bucket of `whole` has the samples that it has in `a` and in `b`.
+internal spec fn is_sum(whole: Histogram, a: Histogram, b: Histogram) -> Bool {
+  every edge: Bits { whole.count_in(edge) == a.count_in(edge) + b.count_in(edge) }
+}
+
+// Whether each bucket of `whole` has at least the samples that it has in `part`. This is the
+// rule that `Histogram.has_all` checks, and is written apart from it so that one slip can't change
+// both.
+internal spec fn has_all(whole: Histogram, part: Histogram) -> Bool {
+  every edge: Bits { part.count_in(edge) <= whole.count_in(edge) }
 }
 
 // `sorted.is_ascending`, for the entries of a Map, which are of another type.

@@ -244,7 +244,7 @@ pub proof fn samples_decide(a: Histogram, in_a: [Sample], b: Histogram, in_b: [S
     count_is_of_samples(b, in_b, bits)
   }
 
-  histogram.same_counts_are_equal(a, b)
+  histogram.same_buckets_are_equal(a, b)
 }
 
 spec fn in_bucket(samples: [Sample], edge: Bits, precision: Precision) -> Int {
@@ -369,11 +369,7 @@ pub fn merge_shard(edit h: Histogram, samples: [Sample], shard: Histogram, added
   proof total_is_size(shard, added)
   spec before = h
   h.merge(shard)
-  prove every edge: Bits {
-    h.through(edge) == before.through(edge) + shard.through(edge)
-  } by {
-    histogram.counts_add_up(h, before, shard, edge)
-  }
+  proof histogram.all_counts_add_up(h, before, shard)
 }
 
 // Shards can be merged in any order, and give just what recording all of their samples does.
@@ -416,17 +412,10 @@ pub fn subtract_snapshot(
     h.precision == snapshot.precision
   claim succeeds and holds(h, since)
 
-  prove every edge: Bits { snapshot.count_in(edge) <= h.count_in(edge) } by {
-    count_is_of_samples(snapshot, earlier, edge)
-  }
-
+  proof whole_has_all_of_part(h, snapshot, since, earlier)
   spec before = h
   h.subtract(snapshot)
-  prove every edge: Bits {
-    before.through(edge) == h.through(edge) + snapshot.through(edge)
-  } by {
-    histogram.counts_add_up(before, h, snapshot, edge)
-  }
+  proof histogram.all_counts_add_up(before, h, snapshot)
 }
 
 // A coarsened histogram holds the same samples, whatever calls made the finer one.

@@ -63,7 +63,7 @@ pub fn subtract_window(edit w: Window, samples: [Timed], other: Window, added: [
 
   proof later_slots_are_empty(other, added)
   prove every slot: Slot {
-    if w.keeps(slot) { rolling.has_all(w.in_slot(slot), other.in_slot(slot)) }
+    if w.keeps(slot) { histogram.has_all(w.in_slot(slot), other.in_slot(slot)) }
   } by {
     if w.keeps(slot) {
       slot_holds(w, samples + added, slot)
@@ -124,7 +124,7 @@ proof fn whole_has_all_of_part(
   in_part: [Sample],
 ) {
   require holds(whole, rest + in_part), holds(part, in_part), whole.precision == part.precision
-  claim rolling.has_all(whole, part)
+  claim histogram.has_all(whole, part)
 
   prove every edge: Bits { part.count_in(edge) <= whole.count_in(edge) } by {
     count_is_of_samples(part, in_part, edge)
@@ -146,7 +146,7 @@ proof fn later_slots_are_empty(w: Window, samples: [Timed]) {
 proof fn slots_add_up(whole: Window, a: Window, b: Window) {
   require every slot: Slot {
     if whole.keeps(slot) {
-      rolling.is_sum(whole.in_slot(slot), a.in_slot(slot), b.in_slot(slot))
+      histogram.is_sum(whole.in_slot(slot), a.in_slot(slot), b.in_slot(slot))
     }
   }
 
@@ -190,7 +190,7 @@ pub fn subtracting_undoes_merging_window(w: Window, other: Window, time: Int) ->
   unchanged.move_to(time)
   prove every slot: Slot {
     if changed.keeps(slot) {
-      rolling.is_sum(changed.in_slot(slot), unchanged.in_slot(slot), other.in_slot(slot))
+      histogram.is_sum(changed.in_slot(slot), unchanged.in_slot(slot), other.in_slot(slot))
     }
   }
 
@@ -199,7 +199,7 @@ pub fn subtracting_undoes_merging_window(w: Window, other: Window, time: Int) ->
     if changed.keeps(slot) { changed.in_slot(slot) == unchanged.in_slot(slot) }
   } by {
     if changed.keeps(slot) {
-      same_buckets_are_equal(changed.in_slot(slot), unchanged.in_slot(slot))
+      histogram.same_buckets_are_equal(changed.in_slot(slot), unchanged.in_slot(slot))
     }
   }
 
@@ -219,19 +219,11 @@ pub fn replacing_is_subtracting_then_merging(w: Window, last: Window, next: Wind
     if w.keeps(slot) { at_once.in_slot(slot) == in_turn.in_slot(slot) }
   } by {
     if w.keeps(slot) {
-      same_buckets_are_equal(at_once.in_slot(slot), in_turn.in_slot(slot))
+      histogram.same_buckets_are_equal(at_once.in_slot(slot), in_turn.in_slot(slot))
     }
   }
 
   not is_refused and at_once == in_turn
-}
-
-proof fn same_buckets_are_equal(a: Histogram, b: Histogram) {
-  require a.precision == b.precision, every edge: Bits { a.count_in(edge) == b.count_in(edge) }
-  claim a == b
-
-  histogram.all_counts_add_up(a, b, Histogram.empty(a.precision))
-  histogram.same_cumulative_counts_are_equal(a, b)
 }
 
 // The whole window gives the histogram of the samples from its oldest slot's start on.

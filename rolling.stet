@@ -19,7 +19,7 @@ import bytes { Bytes }
 import json { Json }
 import sorted { SortedMap }
 import ./grid { Bits, Precision }
-import ./histogram { Count, Histogram }
+import ./histogram { Count, Histogram, has_all, is_sum }
 
 pub type Positive = Int where it >= 1
 

@@ -70,18 +70,6 @@ spec fn Window.is_filled_from(self, fine: Window, factor: Positive, rest: [Entry
   }
 }
 
-// Whether each bucket of `whole` has the samples that it has in `a` and in `b`.
-internal spec fn is_sum(whole: Histogram, a: Histogram, b: Histogram) -> Bool {
-  every edge: Bits { whole.count_in(edge) == a.count_in(edge) + b.count_in(edge) }
-}
-
-// Whether each bucket of `whole` has at least the samples that it has in `part`. This is the
-// rule that `Histogram.has_all` checks, and is written apart from it so that one slip can't change
-// both.
-internal spec fn has_all(whole: Histogram, part: Histogram) -> Bool {
-  every edge: Bits { part.count_in(edge) <= whole.count_in(edge) }
-}
-
 // Whether a loop over slots, which has these still to visit, has passed this one.
 spec fn is_done(slot: Int, rest: [Entry]) -> Bool {
   every entry in rest { entry.key != slot }

@@ -25,8 +25,8 @@ internal proof fn flat_inside_bucket(h: Histogram, bits: Bits, limit: Bits) {
   }
 }
 
-internal proof fn counts_add_up(whole: Histogram, a: Histogram, b: Histogram, limit: Bits) {
-  require every edge: Bits { whole.count_in(edge) == a.count_in(edge) + b.count_in(edge) }
+proof fn counts_add_up(whole: Histogram, a: Histogram, b: Histogram, limit: Bits) {
+  require is_sum(whole, a, b)
   claim whole.through(limit) == a.through(limit) + b.through(limit)
   decreases limit
 
@@ -35,8 +35,9 @@ internal proof fn counts_add_up(whole: Histogram, a: Histogram, b: Histogram, li
   if limit > 0 { counts_add_up(whole, a, b, limit - 1) }
 }
 
+// If the buckets add up, so do the cumulative counts.
 internal proof fn all_counts_add_up(whole: Histogram, a: Histogram, b: Histogram) {
-  require every edge: Bits { whole.count_in(edge) == a.count_in(edge) + b.count_in(edge) }
+  require is_sum(whole, a, b)
   claim every limit: Bits { whole.through(limit) == a.through(limit) + b.through(limit) } by {
     counts_add_up(whole, a, b, limit)
   }
@@ -54,10 +55,13 @@ internal proof fn edges_are_in_order(a: Histogram, low: Int, b: Histogram, high:
   }
 }
 
-internal proof fn same_counts_are_equal(a: Histogram, b: Histogram) {
-  require a.precision == b.precision, a.total == b.total
-  require every edge: Bits { a.count_in(edge) == b.count_in(edge) }
+// The precision and the buckets' counts decide a histogram.
+internal proof fn same_buckets_are_equal(a: Histogram, b: Histogram) {
+  require a.precision == b.precision, every edge: Bits { a.count_in(edge) == b.count_in(edge) }
   claim a == b
+
+  all_counts_add_up(a, b, Histogram.empty(a.precision))
+  prove a.total == a.through(grid.infinity) == b.through(grid.infinity) == b.total
 }
 
 internal proof fn stored_are_limited(h: Histogram, lowest: grid.Power, highest: grid.Power) {
@@ -107,5 +111,5 @@ internal proof fn same_cumulative_counts_are_equal(a: Histogram, b: Histogram) {
     }
   }
 
-  same_counts_are_equal(a, b)
+  same_buckets_are_equal(a, b)
 }
