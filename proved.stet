@@ -1,7 +1,7 @@
 // The package's rules, as laws about its real calls. This file is only here for its proofs, and the
-// package's users can't import it.
+// package's users can't import it. The lemmas that the laws use are in proofs/.
 
-part proved_rolling
+part proved_rolling, proofs/samples, proofs/timed_samples
 
 import ./grid { Bits, Power, Precision }
 import ./histogram { Bucket, Histogram }
@@ -170,44 +170,6 @@ pub proof fn equal_histograms_round_alike(a: Histogram, b: Histogram, percent: F
   histogram.edges_are_in_order(b, rank, a, rank)
 }
 
-proof fn rank_is_in_bucket(
-  h: Histogram,
-  samples: [Sample],
-  sorted: [Sample],
-  rank: Int,
-  edge: Bits,
-) {
-  require holds(h, samples), is_permutation(sorted, samples), sorted.is_sorted()
-  require 1 <= rank <= sorted.size
-  require grid.is_edge(edge, h.precision), h.through(edge - 1) < rank <= h.through(edge)
-
-  spec truth = grid.bits_of(sorted[rank - 1]) else 0
-  claim grid.midpoint(edge, h.precision) == grid.midpoint(truth, h.precision)
-
-  rank_by_counting(samples, sorted, rank, grid.value_of(edge))
-  if edge > 0 {
-    spec low = grid.lower_edge(edge, h.precision)
-    grid.lower_edge_is_edge(edge, h.precision)
-    rank_by_counting(samples, sorted, rank, grid.value_of(low))
-
-    // Fewer than `rank` samples are at or below the lower edge, and at least that many are at or
-    // below the upper one, so the sample at that rank is between them.
-    prove low < truth <= edge
-    grid.same_bucket(edge, truth, h.precision)
-  }
-}
-
-proof fn rank_by_counting(samples: [Sample], sorted: [Sample], rank: Int, limit: F64) {
-  require is_permutation(sorted, samples), sorted.is_sorted(), 1 <= rank <= sorted.size
-  claim (sorted[rank - 1] <= limit) == (rank <= at_most(samples, limit))
-
-  prove at_most(samples, limit) == at_most(sorted, limit)
-  prove every i in 0..rank { sorted[i] <= sorted[rank - 1] }
-  prove at_most(sorted, limit) == at_most(sorted[..rank], limit) + at_most(sorted[rank..], limit)
-  prove at_most(sorted, limit)
-    == at_most(sorted[..rank - 1], limit) + at_most(sorted[rank - 1..], limit)
-}
-
 // The true cumulative count is in the bracket, and at an edge the bracket is exact.
 pub proof fn counts_are_bracketed(h: Histogram, samples: [Sample], limit: F64) {
   require holds(h, samples), not limit.is_nan()
@@ -245,24 +207,6 @@ pub proof fn samples_decide(a: Histogram, in_a: [Sample], b: Histogram, in_b: [S
   }
 
   histogram.same_buckets_are_equal(a, b)
-}
-
-spec fn in_bucket(samples: [Sample], edge: Bits, precision: Precision) -> Int {
-  if edge == 0 { return at_most(samples, grid.value_of(0)) }
-  if not grid.is_edge(edge, precision) { return 0 }
-  at_most(samples, grid.value_of(edge))
-    - at_most(samples, grid.value_of(grid.lower_edge(edge, precision)))
-}
-
-proof fn count_is_of_samples(h: Histogram, samples: [Sample], edge: Bits) {
-  require holds(h, samples)
-  claim h.count_in(edge) == in_bucket(samples, edge, h.precision)
-
-  histogram.count_is_step(h, edge)
-  grid.lower_edge_is_edge(edge, h.precision)
-  if edge > 0 and grid.is_edge(edge, h.precision) {
-    histogram.flat_inside_bucket(h, edge, edge - 1)
-  }
 }
 
 // Whether a sample is between a bucket's edges, as a user reads them.
