@@ -1,7 +1,8 @@
 # histogram
-A Stet package that summarizes measurements from tiny to enormous, such as latencies or particle sizes. You choose a relative error, and every percentile is within it. Histograms can be merged and subtracted without loss, and coarsened to a wider error. A rolling window does the same for just the recent samples.
+This Stet package summarizes measurements that range from tiny to enormous, such as latencies or particle sizes, and tells you their percentiles without keeping every sample. You choose a relative error, and every percentile is within it. Histograms can be merged and subtracted without loss, and coarsened to a wider error. A rolling window does the same for just the recent samples, from one machine or from many.
 
-Add it with `stet add DIR scope/histogram`, where DIR is this folder.
+## Getting started
+Add the package with `stet add DIR scope/histogram`, where DIR is this folder. This program records some latencies, merges in those of another machine, and asks for the median. It then subtracts an earlier snapshot, which leaves just the samples that came after it.
 
 ```stet
 import scope/histogram { Histogram }
@@ -23,7 +24,7 @@ fn main() {
 }
 ```
 
-demo/main.stet is a longer example, which combines the latencies of three servers.
+demo/main.stet is a longer example, which combines the latencies of three servers. A histogram has these calls.
 
 | Call | What it does |
 |-|-|
@@ -37,11 +38,13 @@ demo/main.stet is a longer example, which combines the latencies of three server
 | `subtract(other)` | Takes them away, unless a bucket's count would become negative. |
 | `coarsened(error)` | Returns a copy with a wider error, and so fewer buckets. |
 | `buckets()` | Lists the edges, midpoint and count of each bucket that has samples. |
-| `total`, `zero_count()`, `relative_error()` | The number of samples, the number of zeros, and the error that's kept to. |
+| `total`, `zero_count()`, `relative_error()` | Give the number of samples, the number of zeros, and the error that's kept to. |
 
 A percent is read as the decimal that it prints as, so percentile 99.9 of 1,000 samples is rank 999. But one that you work out can land a rank higher than you meant: 0.55 × 100 prints as 55.00000000000001, so it's rank 56 of 100.
 
-A call that's refused fails with a `Refusal`, and changes nothing. That includes one that would take `total` past the largest Int. To send a histogram to another machine, write it with `json.encode` or `bytes.encode`. Neither has a checksum, so damage that leaves a valid histogram, such as a changed count, isn't noticed.
+A call that's refused fails with a `Refusal`, and changes nothing. That includes one that would take `total` past the largest Int.
+
+To send a histogram to another machine, write it with `json.encode` or `bytes.encode`. Neither has a checksum, so damage that leaves a valid histogram, such as a changed count, isn't noticed.
 
 ## Round numbers
 `percentile` gives a bucket's midpoint, most of whose digits mean nothing. For a report or an alert, `round_percentile` gives a round number from the same bucket. It's an ordinary F64.
@@ -64,39 +67,28 @@ It's the number that prints with the fewest significant digits, of those in the 
 So a round percentile is within your error too, and a round sample doesn't always come back as itself. At 1%, a sample of 70 gives 69.5, because its bucket could also hold 69.01, and 70 is 1.4% from that.
 
 ## A rolling window
-A `Window` keeps a histogram for each recent slot of time. This finds the 99th percentile of the last five minutes, over two machines, with times in seconds.
+A `Window` keeps a histogram for each recent slot of time, and drops the older ones as you move it on. This one keeps the last five minutes, with times in seconds.
 
 ```stet
 import scope/histogram/rolling { Window }
 
 fn main() {
-  var fleet = Window.new(0.01, slot_width: 10, slot_count: 30)
-  var a = copy fleet, b = copy fleet
+  var recent = Window.new(0.01, slot_width: 10, slot_count: 30)
+  recent.move_to(1000)
+  recent.record(20.0, time: 1000, times: 98)
+  recent.record(900.0, time: 750, times: 2)  // A late sample goes in its own slot.
 
-  a.move_to(1000)
-  a.record(20.0, time: 1000, times: 98)
-  b.move_to(1000)
-  b.record(900.0, time: 750, times: 2)  // A late sample goes in its own slot.
+  if recent.histogram().percentile(99.0) is some(p99) { Console.print("{p99}") }  // 900
+  Console.print("{recent.span(950, 1010).total} in the last minute")  // 98 in the last minute
 
-  fleet.move_to(1000)
-  fleet.merge(a)
-  fleet.merge(b)
-  if fleet.histogram().percentile(99.0) is some(p99) { Console.print("{p99}") }  // 900
-  Console.print("{fleet.span(950, 1010).total}")  // 98 were in the last minute.
-
-  // Later, a's next report replaces its last one.
-  last_report = copy a
-  a.move_to(1050)
-  a.record(30.0, time: 1050)
-  fleet.move_to(1050)
-  fleet.replace(last_report, a)
-  Console.print("{fleet.total} since {fleet.oldest_start()}")  // 99 since 760
+  recent.move_to(1050)  // This drops the slot of the two slow samples.
+  Console.print("{recent.total} since {recent.oldest_start()}")  // 98 since 760
 }
 ```
 
-Times are whole numbers from 0 up, in your own unit, and no clock is read. Slot k runs from k × `slot_width` up to, but not including, the start of the next. A window keeps its newest slot and those just before it, up to `slot_count`. Only `move_to` moves it, so another machine's wrong clock can't wipe out everyone's samples.
+Times are whole numbers from 0 up, in your own unit, and no clock is read. Slot k runs from k × `slot_width` up to, but not including, the start of the next. A window keeps its newest slot and those just before it, up to `slot_count`. Only `move_to` moves it.
 
-Move only by your own clock, and never to a report's time. A window can't tell a wrong move from a long silence, so a move that's far ahead drops every sample, and current ones are then refused as too old. A move can't be undone, and after a wrong one you need a new window.
+Move only by your own clock. A window can't tell a wrong move from a long silence, so a move that's far ahead drops every sample, and current ones are then refused as too old. A move can't be undone, and after a wrong one you need a new window.
 
 | Call | What it does |
 |-|-|
@@ -109,16 +101,45 @@ Move only by your own clock, and never to a report's time. A window can't tell a
 | `subtract(other)` | Takes them away on the same terms, unless a count in any slot would become negative. |
 | `replace(last, next)` | Subtracts a machine's last report and merges its next, in one step. It's refused just when one of those would be, in that order, and with that refusal. |
 | `coarsened(error, slot_width, slot_count)` | Returns a copy with the same or a wider error, and a width that's a whole multiple of this one's. It's refused if it would keep a time before `oldest_start()`. |
-| `total`, `oldest_start()`, `newest_start()` | The number of samples, and when the oldest and the newest kept slots start. |
-| `relative_error()`, `slot_width`, `slot_count` | The settings. |
+| `total`, `oldest_start()`, `newest_start()` | Give the number of samples, and when the oldest and the newest kept slots start. |
+| `relative_error()`, `slot_width`, `slot_count` | Give the settings. |
 
 A call that's refused changes nothing. It fails with a `histogram.Refusal` where a histogram would have, as for a NaN or a `total` past the largest Int, and otherwise with a `rolling.Refusal`. A window is sent as a histogram is, by `json.encode` or `bytes.encode`.
 
-Replace a report with `replace`, and not with `subtract` and then `merge`. If it's refused, as when the machine's clock has reached a slot that yours hasn't, nothing changes and you can try again. The last report is the last one that was accepted, so keep it until another is. A window can't tell whose samples are whose, so giving it any other could take away another machine's.
+## Collecting reports from several machines
+Each machine records in a window of its own, and now and then sends a copy of it, which is its report. The collector has a window with the same settings. It merges each machine's first report, and from then on replaces that machine's last report with its next.
 
-When a machine restarts, its next report no longer has its earlier samples. So `merge` that report, and don't replace the last one from before the restart. Those samples will then stay until their slots are dropped.
+```stet
+import scope/histogram/rolling { Window }
 
-If your program ran `stet accept` on a saved window before this package had `replace`, `stet check` reports `old-bytes` when you upgrade. The written form is the same, so don't give up your data with `:lost`. Run one `stet accept` with each `:same` that the errors offer, for `Window` and for your own types that hold one.
+fn main() {
+  var fleet = Window.new(0.01, slot_width: 10, slot_count: 30)
+  var a = copy fleet, b = copy fleet
+
+  a.move_to(1000)
+  a.record(20.0, time: 1000, times: 98)
+  b.move_to(1000)
+  b.record(900.0, time: 1000, times: 2)
+
+  fleet.move_to(1000)  // This is the collector's own time.
+  fleet.merge(a)
+  fleet.merge(b)
+  last_report = copy a
+  if fleet.histogram().percentile(99.0) is some(p99) { Console.print("{p99}") }  // 900
+
+  // Later, a's next report replaces its last one.
+  a.move_to(1050)
+  a.record(30.0, time: 1050)
+  fleet.move_to(1050)
+  fleet.replace(last_report, a)
+  Console.print("{fleet.total}")  // 101
+}
+```
+
+- **Never move to a report's time.** Merging a report doesn't move your window, so as long as you move by your own clock, another machine's wrong clock can't wipe out everyone's samples.
+- **Replace a report with `replace`,** and not with `subtract` and then `merge`. If it's refused, as when the machine's clock has reached a slot that yours hasn't, nothing changes and you can try again.
+- **Keep each machine's last report until another is accepted.** The last report is the last one that was accepted. A window can't tell whose samples are whose, so giving it any other could take away another machine's.
+- **When a machine restarts, `merge` its next report,** and don't replace the last one from before the restart, because the new report no longer has the earlier samples. Those will then stay until their slots are dropped.
 
 ## Precision
 Your error is rounded down to a power of two, so 0.01 becomes 1/128, which splits each power of two into 64 equal buckets. A bucket includes its upper edge, and its samples are estimated by its midpoint. Zero is counted apart, and stays exact. An error of 0 keeps every float apart.
@@ -170,7 +191,8 @@ These hold for every window, at any time up to the largest Int. The laws are in 
 - **No empty or dropped slot is stored.**
 - **Refusals.** Each call is refused in just the cases under "A rolling window", and then changes nothing in any slot. Nothing in the window's own code panics.
 
-## Where the proofs stop
+## What's only tested
+The proofs stop in these places.
 - They read a float's bits as IEEE 754 defines them (`exact` in grid.stet), and use exact arithmetic.
 - They rely on the standard library's `decimal_digits` to turn a percent into a decimal. It's only tested that this gives the decimal that you wrote. Three rules depend on it: which rank a percent has, that just the percents from 0 to 100 are accepted, and that a higher one never gives a lower answer.
 - They don't say that a round percentile is round. That it has the fewest digits, and which of several it is, are only tested, against a slow model in tests/round_model.tests.
@@ -179,3 +201,15 @@ These hold for every window, at any time up to the largest Int. The laws are in 
 - They don't rule out a panic in the standard library's sorted map, which holds a window's slots. It would panic at 2^48 slots that have samples, which is more than memory holds.
 
 Which `Refusal` a call fails with, and its message, are only tested too. tests/model.tests also runs mixes of calls against a sorted list, with buckets that are worked out another way, and tests/window_model.tests does the same for a window, against a list of samples and their times.
+
+## Upgrading
+This only matters if your program has run `stet accept` on a saved histogram or window. If it did so since this package has had `replace`, there's nothing to accept again.
+
+If it accepted a saved window before then, `stet check` reports `old-bytes` when you upgrade. The written form is the same, so don't give up your data with `:lost`. Run one `stet accept` with each `:same` that the errors offer, for `Window` and for your own types that hold one.
+
+## Changing the package
+- histogram.stet has the histogram, and sending.stet its written form. They rely on grid.stet for the buckets, ranks.stet for a percent's rank, and decimals.stet for round numbers.
+- rolling.stet has the window, and the files whose names begin with rolling_ are its parts.
+- proved.stet and proved_rolling.stet have the laws, and proofs/ has the lemmas behind them.
+
+A user's record of saved types copies the claims on `Histogram` and `Window`, and all the code that reads or writes one. You can move those between a module's parts, but an edit to them can give your users `old-bytes` errors. If `stet check` reports one here, say under "Upgrading" what they should do.
