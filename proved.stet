@@ -199,8 +199,6 @@ pub proof fn samples_decide(a: Histogram, in_a: [Sample], b: Histogram, in_b: [S
   require holds(a, in_a), holds(b, in_b), is_permutation(in_a, in_b), a.precision == b.precision
   claim a == b
 
-  total_is_size(a, in_a)
-  total_is_size(b, in_b)
   prove every bits: Bits { a.count_in(bits) == b.count_in(bits) } by {
     count_is_of_samples(a, in_a, bits)
     count_is_of_samples(b, in_b, bits)
@@ -292,6 +290,8 @@ pub proof fn memory_is_limited(h: Histogram, samples: [Sample], lowest: Power, h
     if edge > 0 and h.count_in(edge) > 0 {
       count_is_of_samples(h, samples, edge)
       spec low = grid.value_of(grid.lower_edge(edge, h.precision))
+
+      // A bucket that's stored has a sample, and that's in the range.
       prove any sample in samples { low < sample <= grid.value_of(edge) }
       if samples.first_where(sample => low < sample <= grid.value_of(edge)) is some(inside) {
         spec bits = grid.bits_of(inside) else 0

@@ -54,7 +54,6 @@ pub fn Window.subtract(edit self, other: Window) fails Refusal | histogram.Refus
 
   for entry in other.slots_from(@oldest()) {
     invariant @has_settings_of(old self) and @newest == old @newest
-    invariant sorted.is_ascending(_rest.entries())
     invariant every each in _rest.entries() { other.stores(each) and @can_store(each) }
     invariant @total - _rest.entries().sum(each => each.value.total)
       == old @total - other.total_from(@oldest())

@@ -101,7 +101,6 @@ pub fn Window.coarsened(self, relative_error: F64, slot_width: Int, slot_count: 
   coarse.move_to(@newest_start())
   if coarse.oldest_start() < @oldest_start() { fail Refusal.reaches_too_far_back }
 
-  proof divisions_nest(@newest_start(), @slot_width, slot_width / @slot_width)
   coarse.fill_from(self, factor: slot_width / @slot_width)
   coarse
 }

@@ -51,7 +51,10 @@ pub Histogram is StandIn {
     if h.relative_error() != written.relative_error { return none }
 
     for at, (midpoint, count) in written.buckets {
+      // The histogram keeps the written precision.
       invariant grid.precision_for(written.relative_error) == h.precision
+
+      // It has just the counts that have been read so far.
       invariant lists(written.buckets[..at], h)
       invariant h.total == written.buckets[..at].sum(bucket => bucket.1)
       invariant every bucket in written.buckets[..at] { is_midpoint(bucket.0, h.precision) }

@@ -27,6 +27,8 @@ pub proof fn estimate_is_within_error(
     gap_is_shared(bits, first, precision)
     gap_is_shared(bits, last, precision)
     bucket_is_narrow(bits, precision)
+
+    // What holds at each end carries over to the sample.
     leeway_grows_slowly(first, sample, precision)
     leeway_grows_slowly(sample, last, precision)
     leeway_is_the_error(estimate, sample, precision)

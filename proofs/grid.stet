@@ -156,10 +156,6 @@ pub proof fn exact_agrees_with_floats(a: Bits, b: Bits) {
 proof fn exact_grows(a: Bits, b: Bits) {
   require a < b
   claim 0 <= exact(a) < exact(b)
-
-  spec low = a / (1 << 52)
-  spec high = b / (1 << 52)
-  if 0 < low < high { prove exact(a) < (1 << 52) * (1 << low) }
 }
 
 proof fn relative_errors_are_exact() {

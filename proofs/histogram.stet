@@ -100,7 +100,6 @@ internal proof fn same_cumulative_counts_are_equal(a: Histogram, b: Histogram) {
 
   claim a == b
 
-  grid.infinity_is_edge(a.precision)
   prove every edge: Bits { a.count_in(edge) == b.count_in(edge) } by {
     count_is_step(a, edge)
     count_is_step(b, edge)

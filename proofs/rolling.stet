@@ -37,7 +37,6 @@ proof fn slots_between_add_up(w: Window, first: Slot, end: Slot) {
     )
   }
 
-  w.slots.is_ascending_when_valid()
   sums_split(all, first)
   sums_split(later, end)
 }
@@ -75,7 +74,6 @@ proof fn wider_slots_are_kept(coarse: Window, fine: Window, factor: Positive) {
   claim every entry in earlier { not coarse.keeps(entry.key / factor) }
   claim every entry in later { coarse.keeps(entry.key / factor) }
 
-  fine.slots.is_ascending_when_valid()
   sums_split(fine.slots.entries(), first)
 }
 

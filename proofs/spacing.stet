@@ -40,7 +40,6 @@ pub proof fn buckets_are_equal(bits: Bits, power: Power, precision: Precision) {
 
   // The power of two is a whole number of buckets, and so is the way from it to the lower edge.
   prove low == ((1 << (min(power, 52) - shift)) + before) * width
-  multiple_divides((1 << (min(power, 52) - shift)) + before, width)
 }
 
 // So the edges are just the multiples of that width.
@@ -233,11 +232,8 @@ proof fn buckets_left_are_whole(edge: Bits, precision: Precision) {
   is_in_its_power(edge)
   edges_are_multiples(edge, power, precision)
   shift_of_sum(min(power, precision), max(power - precision, 0))
-  prove 1 << power == count * width
   spec below = exact(edge) / width
-  prove exact(edge) == below * width
   multiple_divides(2 * count - below, width)
-  prove left == 2 * count - below
 }
 
 proof fn number_is_in_range(edge: Bits, precision: Precision, lowest: Power, highest: Power) {
