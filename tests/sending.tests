@@ -3,7 +3,7 @@ import codec
 import histogram { Histogram }
 import json { Json }
 import random
-import ./damage { with_a_byte_damaged, with_a_character_damaged }
+import ./damage { with_each_byte_damaged, with_each_character_damaged }
 import ./samples { Accuracy, Sample, histogram_of, values_of }
 
 test "a histogram reads back from JSON and from bytes" (samples: List<Sample>, accuracy: Accuracy) {
@@ -118,13 +118,13 @@ fn meaning_of(found: Listing?) -> Histogram? {
 // There's no checksum, so some damage leaves another histogram, which can't be told from a real
 // one.
 test "with any one byte damaged, the bytes are refused unless they spell a histogram" {
-  for damaged in with_a_byte_damaged(bytes.encode(specimen())) {
+  with_each_byte_damaged(bytes.encode(specimen()), damaged => {
     expect bytes.try_decode<Histogram>(damaged) == meaning_of(bytes.try_decode<Listing>(damaged))
-  }
+  })
 }
 
 test "with any one character damaged, the JSON is refused unless it spells a histogram" {
-  for damaged in with_a_character_damaged(json.encode(specimen())) {
+  with_each_character_damaged(json.encode(specimen()), damaged => {
     expect json.try_decode<Histogram>(damaged) == meaning_of(json.try_decode<Listing>(damaged))
-  }
+  })
 }

@@ -3,7 +3,7 @@ import codec
 import histogram { Bracket, Histogram }
 import json { Json }
 import histogram/rolling { Window }
-import ./damage { with_a_byte_damaged, with_a_character_damaged }
+import ./damage { with_each_byte_damaged, with_each_character_damaged }
 import ./windows { filled, window_at }
 
 const merged_json = `{"relative_error":0,"slot_width":10,"slot_count":3,"newest_start":30,"slots":[`
@@ -151,13 +151,13 @@ fn meaning_of(found: Listing?) -> Window? {
 }
 
 test "with any one byte damaged, the bytes are refused unless they spell a window" {
-  for damaged in with_a_byte_damaged(bytes.encode(merged())) {
+  with_each_byte_damaged(bytes.encode(merged()), damaged => {
     expect bytes.try_decode<Window>(damaged) == meaning_of(bytes.try_decode<Listing>(damaged))
-  }
+  })
 }
 
 test "with any one character damaged, the JSON is refused unless it spells a window" {
-  for damaged in with_a_character_damaged(merged_json) {
+  with_each_character_damaged(merged_json, damaged => {
     expect json.try_decode<Window>(damaged) == meaning_of(json.try_decode<Listing>(damaged))
-  }
+  })
 }
